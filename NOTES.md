@@ -1,0 +1,16 @@
+# Notes
+
+## Open questions about the spec
+- **May one shape mix points, polylines and polygons?** SPEC.md says "points, polylines or
+  polygons". We allow any mix, and the parts may overlap. The shape is their union.
+- **What is the boundary of several polylines?** We follow the OGC standard: it's the points where
+  an odd number of their ends meet.
+- **Is an example point an "answer" that must never change?** We take it to be one.
+
+## Rules that must always hold
+1. The table is exact, however large the coordinates are and however near the miss.
+2. Every example point really lies in both of the parts that it's an example of.
+3. Swapping the shapes transposes the table exactly.
+4. Adding a vertex along a straight edge, or reversing a ring, never changes an answer.
+5. Two polygons are said to touch only when their boundaries meet and their interiors don't.
+6. A polygon with no clear inside is refused, and every other polygon is accepted.

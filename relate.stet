@@ -1,0 +1,4 @@
+// Decides whether points, lines and polygons touch, cross, overlap or contain one another, from one
+// exact table of how their interiors, boundaries and exteriors meet.
+
+pub module
