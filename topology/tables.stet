@@ -1,0 +1,147 @@
+// The table of how two shapes meet, which GIS tools call DE-9IM, and the relations that it decides.
+import /exact/fraction { ExactPoint }
+
+// A shape splits the plane into these three parts.
+pub type Part = interior | boundary | exterior
+
+// Two parts meet in the last of these that they have in common, so `area` may come with stray lines
+// and points.
+pub table Dimension | symbol: Str {
+  nothing           | "F"
+  points            | "0"
+  lines             | "1"
+  area              | "2"
+}
+
+pub fn Dimension.exceeds(self, other: Dimension) -> Bool { Int(self) > Int(other) }
+
+pub data Meeting { dimension: Dimension, example: ExactPoint } where dimension != :nothing
+
+// There's a row for each part of the first shape, and a column for each part of the second.
+pub type Table { rows: [[Meeting?; 3]; 3] }
+
+Table is Equal
+
+// A table prints row by row in the usual notation, as in "212101212".
+pub Table is Shown {
+  fn text(self) -> Text {
+    var symbols = ""
+    for first in Part.all {
+      for second in Part.all { symbols.add(@dimension(first, second).symbol) }
+    }
+
+    symbols
+  }
+}
+
+pub inline fn table_of(meeting: fn(Part, Part) -> Meeting?) -> Table {
+  Table {
+    rows: [row_of(:interior, meeting), row_of(:boundary, meeting), row_of(:exterior, meeting)],
+  }
+}
+
+inline fn row_of(first: Part, meeting: fn(Part, Part) -> Meeting?) -> [Meeting?; 3] {
+  [meeting(first, :interior), meeting(first, :boundary), meeting(first, :exterior)]
+}
+
+// Returns what a part of the first shape has in common with a part of the second.
+pub fn Table.dimension(self, first: Part, second: Part) -> Dimension {
+  @rows[Int(first)][Int(second)]?.dimension else :nothing
+}
+
+// Returns a point that's in both parts, if they meet.
+pub fn Table.example(self, first: Part, second: Part) -> ExactPoint? {
+  claim (result is none) == (@dimension(first, second) == :nothing)
+
+  @rows[Int(first)][Int(second)]?.example
+}
+
+pub fn Table.meets(self, first: Part, second: Part) -> Bool {
+  @dimension(first, second) != :nothing
+}
+
+// Returns the table for the same shapes in the other order.
+pub fn Table.transposed(self) -> Table {
+  claim every first: Part {
+    every second: Part {
+      result.dimension(first, second) == @dimension(second, first)
+        and result.example(first, second) == @example(second, first)
+    }
+  }
+
+  table_of((first, second) => @rows[Int(second)][Int(first)])
+}
+
+// Each reads as "the first shape ... the second".
+pub table Relation | converse: Relation {
+  equals           | :equals
+  disjoint         | :disjoint
+  intersects       | :intersects
+  touches          | :touches
+  crosses          | :crosses
+  overlaps         | :overlaps
+  contains         | :within
+  within           | :contains
+  covers           | :covered_by
+  covered_by       | :covers
+}
+
+pub fn Table.holds(self, relation: Relation) -> Bool {
+  match relation {
+    :equals => not @first_sticks_out() and not @second_sticks_out()
+    :disjoint => not @shapes_meet()
+    :intersects => @shapes_meet()
+    :touches => @shapes_meet() and not @meets(:interior, :interior)
+    :crosses => @crosses()
+    :overlaps => @overlaps()
+    :contains => @meets(:interior, :interior) and not @second_sticks_out()
+    :within => @meets(:interior, :interior) and not @first_sticks_out()
+    :covers => @shapes_meet() and not @second_sticks_out()
+    :covered_by => @shapes_meet() and not @first_sticks_out()
+  }
+}
+
+// Returns every relation that holds.
+pub fn Table.relations(self) -> List<Relation> { Relation.all.filter(relation => @holds(relation)) }
+
+fn Table.shapes_meet(self) -> Bool {
+  @meets(:interior, :interior)
+    or @meets(:interior, :boundary)
+    or @meets(:boundary, :interior)
+    or @meets(:boundary, :boundary)
+}
+
+fn Table.first_sticks_out(self) -> Bool {
+  @meets(:interior, :exterior) or @meets(:boundary, :exterior)
+}
+
+fn Table.second_sticks_out(self) -> Bool {
+  @meets(:exterior, :interior) or @meets(:exterior, :boundary)
+}
+
+fn Table.crosses(self) -> Bool {
+  (first, second) = @shape_dimensions()
+  @is_partly_shared() and larger(first, second).exceeds(@dimension(:interior, :interior))
+}
+
+fn Table.overlaps(self) -> Bool {
+  common = @dimension(:interior, :interior)
+  @is_partly_shared() and @shape_dimensions() == (common, common)
+}
+
+fn Table.is_partly_shared(self) -> Bool {
+  @meets(:interior, :interior) and @first_sticks_out() and @second_sticks_out()
+}
+
+// The other shape's three parts share out a shape's interior, so the largest share is of its kind.
+fn Table.shape_dimensions(self) -> (Dimension, Dimension) {
+  (largest(part => @dimension(:interior, part)), largest(part => @dimension(part, :interior)))
+}
+
+inline fn largest(share: fn(Part) -> Dimension) -> Dimension {
+  larger(share(:interior), larger(share(:boundary), share(:exterior)))
+}
+
+fn larger(a: Dimension, b: Dimension) -> Dimension {
+  if a.exceeds(b) { a } else { b }
+}
