@@ -1,0 +1,60 @@
+// A shape in the form that a sweep reads: what happens at each of its vertices, from left to right.
+//
+// The sweep meets points in their order, so it's as if its line leaned slightly to the left. A
+// vertical edge then needs no special case. It's the steepest of all, and its left side is "above".
+import /exact/grid { Point, Segment }
+import /exact/whole { Whole }
+
+// A floor is an edge of a ring that has its polygon above it, and a ceiling has it below.
+pub type Role = lone_point | line_end | line | floor | ceiling
+
+// An edge has a mark at each end, which names the other end. Any other mark is its own other end.
+pub data Mark { at: Point, other_end: Point, role: Role }
+
+pub fn Mark.opens_edge(self) -> Bool { @at < @other_end }
+
+pub fn Mark.edge(self) -> Segment {
+  if @opens_edge() { Segment(@at, @other_end) } else { Segment(@other_end, @at) }
+}
+
+// No two different marks tie, so the result doesn't depend on the order that they were added in.
+pub fn sort_marks(edit marks: [Mark]) {
+  marks.sort_by(mark => (mark.at, mark.other_end, Int(mark.role)))
+}
+
+pub fn point_mark(point: Point) -> Mark { Mark { at: point, other_end: point, role: :lone_point } }
+
+pub fn polyline_marks(corners: [Point]) -> List<Mark> {
+  require corners.size >= 2
+
+  ends = [corners[0], corners[corners.size - 1]]
+  var marks = ends.map(end => Mark { at: end, other_end: end, role: :line_end })
+  for i in 1..corners.size { marks.extend(edge_marks(corners[i - 1], corners[i], :line)) }
+  marks
+}
+
+// The ring may run either way around.
+pub fn ring_marks(corners: [Point], is_hole: Bool) -> List<Mark> {
+  is_filled_on_left = is_counterclockwise(corners) != is_hole
+  var marks = List<Mark>()
+  for i, start in corners {
+    end = corners[(i + 1) % corners.size]
+    role: Role = if (start < end) == is_filled_on_left { :floor } else { :ceiling }
+    marks.extend(edge_marks(start, end, role))
+  }
+
+  marks
+}
+
+fn edge_marks(a: Point, b: Point, role: Role) -> [Mark; 2] {
+  [Mark { at: a, other_end: b, role }, Mark { at: b, other_end: a, role }]
+}
+
+fn is_counterclockwise(ring: [Point]) -> Bool {
+  var twice_area = Whole(0)
+  for i in 2..ring.size {
+    twice_area = twice_area.plus(Segment(ring[0], ring[i - 1]).cross(Segment(ring[0], ring[i])))
+  }
+
+  twice_area.sign() > 0
+}
