@@ -2,3 +2,57 @@
 // exact table of how their interiors, boundaries and exteriors meet.
 
 pub module
+
+import ./exact/fraction
+import ./exact/grid
+import ./sweep/marks { Mark, point_mark, sort_marks }
+import ./topology/outlines { checked_polygon, checked_polyline }
+import ./topology/survey { survey }
+import ./topology/tables
+
+// What a shape is made from.
+pub type Point = grid.Point
+pub type Polygon = outlines.Polygon
+
+// Why one was refused.
+pub type InvalidShape = outlines.InvalidShape
+pub type Ring = outlines.Ring
+
+// What comparing two of them gives.
+pub type Table = tables.Table
+pub type Part = tables.Part
+pub type Dimension = tables.Dimension
+pub type Relation = tables.Relation
+pub type ExactPoint = fraction.ExactPoint
+pub type Fraction = fraction.Fraction
+
+// Points, polylines and polygons that have been checked and sorted. Make one once, and compare it
+// as often as you like.
+pub type Shape { marks: List<Mark> }
+
+// The shape is the union of all these, which may overlap each other. There may be none at all.
+pub fn Shape.new(
+  points: [Point] = [],
+  polylines: [List<Point>] = [],
+  polygons: [Polygon] = [],
+) -> Shape fails InvalidShape {
+  var marks = points.map(point_mark)
+  for position, polyline in polylines { marks.append(checked_polyline(polyline, position)) }
+  for position, polygon in polygons { marks.append(checked_polygon(polygon, position)) }
+  sort_marks(edit marks)
+  Shape { marks }
+}
+
+pub fn Shape.point(point: Point) -> Shape { Shape { marks: [point_mark(point)] } }
+
+pub fn Shape.polyline(take vertices: List<Point>) -> Shape fails InvalidShape {
+  Shape(polylines: [vertices])
+}
+
+pub fn Shape.polygon(take shell: List<Point>, take holes: List<List<Point>> = []) -> Shape
+    fails InvalidShape {
+  Shape(polygons: [Polygon { shell, holes }])
+}
+
+// Returns how each part of this shape meets each part of the other.
+pub fn Shape.relate(self, other: Shape) -> Table { survey(@marks, other.marks) }

@@ -1,5 +1,5 @@
-// A short way for tests to write vertices.
-import /exact/grid { Point }
+// A short way for tests to write vertices and shapes.
+import /relate { Point, Polygon, Shape }
 
 // Reads a list such as "0 0, 4 0, 4 3".
 pub fn path(text: Str) -> List<Point> {
@@ -8,4 +8,35 @@ pub fn path(text: Str) -> List<Point> {
     [x, y] = pair.words().filter_map(word => word.to_int()) else panic("not a point: {pair}")
     Point(x, y)
   })
+}
+
+// The rings are separated by semicolons, and the first is the shell.
+pub fn polygon(text: Str) -> Polygon {
+  rings = text.split(';').map(path)
+  Polygon { shell: rings[0], holes: rings[1..] }
+}
+
+// What a Shape is made from, before it's checked.
+pub data Drawing {
+  points: List<Point> = [],
+  polylines: List<List<Point>> = [],
+  polygons: List<Polygon> = [],
+}
+
+pub fn Drawing.shape(self) -> Shape { Shape(@points, @polylines, @polygons) }
+
+// Reads a list such as "points 1 1, 2 2 + line 0 0, 5 0 + polygon 0 0, 4 0, 4 3".
+pub fn drawing(text: Str) -> Drawing {
+  var found = Drawing {}
+  for item in text.split('+') {
+    match item.trim().cut(' ') {
+      ("points", some(rest)) => found.points += path(rest)
+      ("line", some(rest)) => found.polylines.push(path(rest))
+      ("polygon", some(rest)) => found.polygons.push(polygon(rest))
+      ("empty", none) => {}
+      else => panic("not a drawing: {item}")
+    }
+  }
+
+  found
 }

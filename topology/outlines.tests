@@ -1,9 +1,7 @@
-import /tests/notation { path }
+import /tests/notation { path, polygon }
 
-// The rings are separated by semicolons, and the first is the shell.
 fn verdict(rings: Str) -> Text {
-  paths = rings.split(';').map(path)
-  _ = checked_polygon(Polygon { shell: paths[0], holes: paths[1..] }, 0) catch problem {
+  _ = checked_polygon(polygon(rings), 0) catch problem {
     return if problem is :misplaced_hole(0, at) { "misplaced at {at}" } else { "{problem}" }
   }
 
