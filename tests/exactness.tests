@@ -1,0 +1,42 @@
+// The package against the model.
+import random
+import /relate { ExactPoint, Fraction, Part }
+import ./model { Probe, Ratio }
+import ./scribbles { is_accepted, random_pair, random_polygon }
+
+fn ratio_of(fraction: Fraction) -> Ratio? {
+  Ratio(try fraction.numerator.to_int(), try fraction.denominator.to_int())
+}
+
+fn probe_at(point: ExactPoint) -> Probe? { Probe(try ratio_of(point.x), try ratio_of(point.y)) }
+
+test "the table is the model's" (seed: u64) {
+  var rng = random.new(seed)
+  for _ in 0..20 {
+    (first, second) = random_pair(edit rng)
+    expect "{first.shape().relate(second.shape())}" == model.table_text(first, second)
+  }
+}
+
+test "every example lies in both of its parts" (seed: u64) {
+  var rng = random.new(seed)
+  for _ in 0..20 {
+    (first, second) = random_pair(edit rng)
+    found = first.shape().relate(second.shape())
+    for row in Part.all {
+      for column in Part.all {
+        example = found.example(row, column) else continue
+        probe = try probe_at(example)
+        expect (model.part_at(first, probe), model.part_at(second, probe)) == (row, column)
+      }
+    }
+  }
+}
+
+test "a polygon is accepted just when the model finds it valid" (seed: u64) {
+  var rng = random.new(seed)
+  for size in 2..=8 {
+    polygon = random_polygon(edit rng, size)
+    expect is_accepted(polygon) == model.is_valid(polygon)
+  }
+}
