@@ -30,7 +30,17 @@ pub fn Segment.cross(self, other: Segment) -> Whole {
 pub fn Segment.turn_to(self, other: Segment) -> Int {
   claim result == sign_of(cross_product(self, other))
 
+  // This is the commonest question by far, and it's much quicker to answer without Wholes.
+  if @step() is some(a) and other.step() is some(b) {
+    return Int((i128(a.x) * b.y - i128(a.y) * b.x).sign())
+  }
+
   @cross(other).sign()
+}
+
+// Returns the run and the rise, unless one is too long for an Int.
+fn Segment.step(self) -> Point? {
+  Point(try @end.x.checked_sub(@start.x), try @end.y.checked_sub(@start.y))
 }
 
 // Returns 1 if the point is to the left of this segment's line, -1 if it's to the right, and 0 if
