@@ -7,7 +7,7 @@ import ./exact/fraction
 import ./exact/grid
 import ./sweep/marks { Mark, point_mark, sort_marks }
 import ./topology/outlines { checked_polygon, checked_polyline }
-import ./topology/survey { survey }
+import ./topology/survey { survey, swapping_transposes }
 import ./topology/tables
 
 // What a shape is made from.
@@ -56,3 +56,11 @@ pub fn Shape.polygon(take shell: List<Point>, take holes: List<List<Point>> = []
 
 // Returns how each part of this shape meets each part of the other.
 pub fn Shape.relate(self, other: Shape) -> Table { survey(@marks, other.marks) }
+
+pub proof fn swapping_transposes_the_table(first: Shape, second: Shape) {
+  claim if first.relate(second) returns forward and second.relate(first) returns backward {
+    backward == forward.transposed()
+  }
+
+  swapping_transposes(first.marks, second.marks)
+}

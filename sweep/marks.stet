@@ -17,9 +17,38 @@ pub fn Mark.edge(self) -> Segment {
   if @opens_edge() { Segment(@at, @other_end) } else { Segment(@other_end, @at) }
 }
 
-// No two different marks tie, so the result doesn't depend on the order that they were added in.
-pub fn sort_marks(edit marks: [Mark]) {
-  marks.sort_by(mark => (mark.at, mark.other_end, Int(mark.role)))
+// No two different marks tie, so a sorted list doesn't depend on the order that they were added in.
+fn Mark.key(self) -> (Point, Point, Int) { (@at, @other_end, Int(@role)) }
+
+pub fn sort_marks(edit marks: [Mark]) { marks.sort_by(mark => mark.key()) }
+
+// Puts whole shapes in an order. It returns -1 or 1, or 0 if their marks are the same.
+pub fn compare_marks(first: [Mark], second: [Mark]) -> Int {
+  claim (result == 0) == (first == second)
+
+  if first.size != second.size { return (first.size - second.size).sign() }
+  at = first_difference(first, second) else return 0
+  if first[at].key() < second[at].key() { -1 } else { 1 }
+}
+
+pub proof fn swapping_reverses_the_order(first: [Mark], second: [Mark]) {
+  claim compare_marks(second, first) == -compare_marks(first, second)
+
+  prove if first.size == second.size {
+    first_difference(first, second) == first_difference(second, first)
+  }
+}
+
+fn first_difference(first: [Mark], second: [Mark]) -> Size? {
+  require first.size == second.size
+  claim if result is some(at) { at < first.size and first[at] != second[at] }
+  claim every i in 0..(result else first.size) { first[i] == second[i] }
+
+  for i, mark in first {
+    if mark != second[i] { return i }
+  }
+
+  none
 }
 
 pub fn point_mark(point: Point) -> Mark { Mark { at: point, other_end: point, role: :lone_point } }

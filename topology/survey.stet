@@ -1,9 +1,9 @@
 // Fills in the table from the cells of a sweep.
 import /sweep/examples { example_in, example_outside }
-import /sweep/marks { Mark }
+import /sweep/marks { Mark, compare_marks }
 import /sweep/sweep { Place, visit_cells }
 import /exact/spot { Spot }
-import ./tables { Dimension, Meeting, Table, table_of }
+import ./tables { Dimension, Meeting, Table, table_of, with_itself }
 
 // A cell that shows that two parts meet.
 data Witness { place: Place, node: Spot }
@@ -14,8 +14,25 @@ table dimension_of(place: Place) -> Dimension {
   :face_above(_) => :area
 }
 
-// Each meeting's example is in the first of its largest kind of cell.
+// A pair of shapes is swept in the same order whichever was named first, so that swapping them
+// can't do anything but transpose the table.
 pub fn survey(first: [Mark], second: [Mark]) -> Table {
+  order = compare_marks(first, second)
+  if order == 0 { return with_itself(swept_table(first, [])) }
+  if order < 0 { swept_table(first, second) } else { swept_table(second, first).transposed() }
+}
+
+pub proof fn swapping_transposes(first: [Mark], second: [Mark]) {
+  claim if survey(first, second) returns forward and survey(second, first) returns backward {
+    backward == forward.transposed()
+  }
+
+  marks.swapping_reverses_the_order(first, second)
+  if swept_table(second, first) returns found { tables.transposing_twice_changes_nothing(found) }
+}
+
+// Each meeting's example is in the first of its largest kind of cell.
+fn swept_table(first: [Mark], second: [Mark]) -> Table {
   var witnesses: [[Witness?; 3]; 3] = [[none; 3]; 3]
   visit_cells(first, second, (node, cell) => {
     edit best = witnesses[Int(cell.covers[0].part())][Int(cell.covers[1].part())]

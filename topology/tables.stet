@@ -72,6 +72,21 @@ pub fn Table.transposed(self) -> Table {
   table_of((first, second) => @rows[Int(second)][Int(first)])
 }
 
+pub proof fn transposing_twice_changes_nothing(found: Table) {
+  claim found.transposed().transposed() == found
+}
+
+// Turns the table of a shape with an empty one into its table with itself.
+pub fn with_itself(alone: Table) -> Table {
+  claim result.transposed() == result
+
+  table_of((first, second) => if first == second {
+    alone.rows[Int(first)][Int(Part.exterior)]
+  } else {
+    none
+  })
+}
+
 // Each reads as "the first shape ... the second".
 pub table Relation | converse: Relation {
   equals           | :equals
