@@ -2,11 +2,17 @@
 // them along a straight edge can't change an answer.
 import /exact/grid { Point, Segment }
 
+part corner_proofs
+
 // Leaves out each vertex that repeats the one before it, or that the path runs straight through.
 // One where the path doubles back is a corner.
 pub fn path_corners(path: [Point]) -> List<Point> {
+  claim result == corners_of(path)
+
   var corners = List<Point>()
-  for vertex in path {
+  for at, vertex in path {
+    invariant corners == corners_of(path[..at])
+
     if corners.last() == vertex { continue }
     if runs_straight_to(corners, vertex) { _ = corners.pop() }
     corners.push(vertex)
