@@ -1,7 +1,7 @@
 // What must stay the same when shapes are drawn differently. Two Tables are only equal if their
 // examples are too.
 import random { Rng }
-import /relate { Point, Polygon, Shape, Table }
+import /relate { Fraction, Part, Point, Polygon, Shape, Table }
 import ./notation { Drawing }
 import ./scribbles { accepted_polygon, random_pair, random_polygon }
 
@@ -121,5 +121,32 @@ test "the table is the same for huge, thin copies of the shapes" (seed: u64) {
     huge_first = moved(first, point => stretched(point, factor))
     huge_second = moved(second, point => stretched(point, factor))
     expect "{related(huge_first, huge_second)}" == "{related(first, second)}"
+  }
+}
+
+const zoom = (1 << 61) - 1
+
+fn zoomed(drawing: Drawing) -> Drawing {
+  moved(drawing, point => Point((point.x - 4) * zoom, (point.y - 4) * zoom))
+}
+
+fn is_zoomed(huge: Fraction, small: Fraction) -> Bool {
+  expected = small.numerator.sub(small.denominator.mul_int(4)).mul_int(zoom)
+  huge.numerator.mul(small.denominator) == expected.mul(huge.denominator)
+}
+
+test "examples grow with their shapes, up to the ends of the Ints" (seed: u64) {
+  var rng = random.new(seed)
+  (first, second) = random_pair(edit rng)
+  small_table = related(first, second)
+  huge_table = related(zoomed(first), zoomed(second))
+  for row in Part.all {
+    for column in Part.all {
+      // This example is always one step from the shapes, whatever their size.
+      if row == :exterior and column == :exterior { continue }
+      small = small_table.example(row, column) else continue
+      huge = try huge_table.example(row, column)
+      expect is_zoomed(huge.x, small.x) and is_zoomed(huge.y, small.y)
+    }
   }
 }
