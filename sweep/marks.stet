@@ -33,10 +33,6 @@ pub fn compare_marks(first: [Mark], second: [Mark]) -> Int {
 
 pub proof fn swapping_reverses_the_order(first: [Mark], second: [Mark]) {
   claim compare_marks(second, first) == -compare_marks(first, second)
-
-  prove if first.size == second.size {
-    first_difference(first, second) == first_difference(second, first)
-  }
 }
 
 fn first_difference(first: [Mark], second: [Mark]) -> Size? {

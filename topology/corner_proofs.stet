@@ -9,6 +9,8 @@ pub proof fn an_added_vertex_is_dropped(before: [Point], added: Point, after: [P
   claim ring_corners(before + [added] + after) == ring_corners(before + after)
 
   same_corners(before, added, after)
+
+  // A ring is read as a path that goes back to its first vertex.
   same_corners(before, added, after + [before[0]])
 }
 

@@ -28,6 +28,8 @@ pub proof fn swapping_transposes(first: [Mark], second: [Mark]) {
   }
 
   marks.swapping_reverses_the_order(first, second)
+
+  // If the second shape is swept first, the forward table has already been transposed once.
   if swept_table(second, first) returns found { tables.transposing_twice_changes_nothing(found) }
 }
 
