@@ -1,5 +1,5 @@
 // What one shape has at one place in the plane, and which of its parts that makes the place.
-import /topology/tables { Part }
+import ../topology/tables { Part }
 
 // A face's depth is how many polygons lie over it. An edge or a node borders several faces, and
 // this has the least and the greatest of their depths.

@@ -1,7 +1,7 @@
 // Finds a point inside a cell, by going from its border halfway to whatever is in the way.
-import /exact/fraction { ExactPoint, exact_point }
-import /exact/grid { Point, Segment }
-import /exact/spot { Spot }
+import ../exact/fraction { ExactPoint, exact_point }
+import ../exact/grid { Point, Segment }
+import ../exact/spot { Spot }
 import ./marks { Mark }
 import ./sweep { Place }
 

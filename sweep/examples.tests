@@ -1,4 +1,4 @@
-import /tests/notation { path }
+import ../tests/notation { path }
 import ./marks { point_mark, polyline_marks, sort_marks }
 
 const base = Segment(Point(0, 0), Point(8, 0))

@@ -2,8 +2,8 @@
 //
 // The sweep meets points in their order, so it's as if its line leaned slightly to the left. A
 // vertical edge then needs no special case. It's the steepest of all, and its left side is "above".
-import /exact/grid { Point, Segment }
-import /exact/whole { Whole }
+import ../exact/grid { Point, Segment }
+import ../exact/whole { Whole }
 
 // A floor is an edge of a ring that has its polygon above it, and a ceiling has it below.
 pub type Role = lone_point | line_end | line | floor | ceiling

@@ -1,4 +1,4 @@
-import /tests/notation { path }
+import ../tests/notation { path }
 
 fn sorted_ring(corners: Str, is_hole: Bool = false) -> List<Mark> {
   var marks = ring_marks(path(corners), is_hole)

@@ -3,8 +3,8 @@
 //
 // This finds them by the Bentley-Ottmann method. A line sweeps from left to right, holds the edges
 // that it cuts in order from the bottom up, and stops at each vertex and each crossing.
-import /exact/grid { Point, Segment }
-import /exact/spot { Spot }
+import ../exact/grid { Point, Segment }
+import ../exact/spot { Spot }
 import ./cover { Cover }
 import ./cursor_list { CursorList }
 import ./marks { Mark }

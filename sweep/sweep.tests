@@ -1,5 +1,5 @@
-import /exact/fraction { exact_point }
-import /tests/notation { path }
+import ../exact/fraction { exact_point }
+import ../tests/notation { path }
 import ./marks { polyline_marks, ring_marks, sort_marks }
 
 fn line(corners: Str) -> List<Mark> { polyline_marks(path(corners)) }

@@ -1,6 +1,6 @@
 // The package against the model.
 import random
-import /relate { ExactPoint, Fraction, Part }
+import ../relate { ExactPoint, Fraction, Part }
 import ./model { Probe, Ratio }
 import ./scribbles { is_accepted, random_pair, random_polygon }
 

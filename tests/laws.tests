@@ -1,7 +1,7 @@
 // What must stay the same when shapes are drawn differently. Two Tables are only equal if their
 // examples are too.
 import random { Rng }
-import /relate { Fraction, Part, Point, Polygon, Shape, Table }
+import ../relate { Fraction, Part, Point, Polygon, Shape, Table }
 import ./notation { Drawing }
 import ./scribbles { accepted_polygon, random_pair, random_polygon }
 

@@ -1,7 +1,7 @@
 // A slow model, which shares no geometry with the package. It cuts the plane along a vertical line
 // at every vertex and crossing, takes a sample of each piece, and asks the definitions where that
 // is. It's only for coordinates from 0 to 8.
-import /relate { Part, Point, Polygon }
+import ../relate { Part, Point, Polygon }
 import ./notation { Drawing }
 
 pub data Ratio { top: Int, bottom: Int }

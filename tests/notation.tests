@@ -1,5 +1,5 @@
 // A short way for tests to write vertices and shapes.
-import /relate { Point, Polygon, Shape }
+import ../relate { Point, Polygon, Shape }
 
 // Reads a list such as "0 0, 4 0, 4 3".
 pub fn path(text: Str) -> List<Point> {

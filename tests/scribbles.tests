@@ -1,6 +1,6 @@
 // Random drawings, on grids so small that shared vertices and overlapping edges are the usual case.
 import random { Rng }
-import /relate { Point, Polygon, Shape }
+import ../relate { Point, Polygon, Shape }
 import ./notation { Drawing }
 
 pub fn random_pair(edit rng: Rng) -> (Drawing, Drawing) {

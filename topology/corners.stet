@@ -1,6 +1,6 @@
 // Reduces a path to its corners. Nothing else reads a caller's vertices, which is why one more of
 // them along a straight edge can't change an answer.
-import /exact/grid { Point, Segment }
+import ../exact/grid { Point, Segment }
 
 part corner_proofs
 

@@ -1,4 +1,4 @@
-import /tests/notation { path }
+import ../tests/notation { path }
 
 test "a path keeps its ends and its turns" {
   expect path_corners(path("0 0, 0 0, 1 1, 3 3, 3 3, 3 4, 3 9")) == path("0 0, 3 3, 3 9")

@@ -1,10 +1,10 @@
 // Checks the polylines and polygons that a caller passes, and turns them into marks.
-import /exact/fraction { ExactPoint }
-import /exact/grid { Point }
-import /sweep/cover { Cover }
-import /sweep/examples { example_in }
-import /sweep/marks { Mark, polyline_marks, ring_marks, sort_marks }
-import /sweep/sweep { visit_cells }
+import ../exact/fraction { ExactPoint }
+import ../exact/grid { Point }
+import ../sweep/cover { Cover }
+import ../sweep/examples { example_in }
+import ../sweep/marks { Mark, polyline_marks, ring_marks, sort_marks }
+import ../sweep/sweep { visit_cells }
 import ./corners { path_corners, ring_corners }
 
 // Each ring may run either way around, and may repeat its first vertex at its end.

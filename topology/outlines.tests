@@ -1,4 +1,4 @@
-import /tests/notation { path, polygon }
+import ../tests/notation { path, polygon }
 
 fn verdict(rings: Str) -> Text {
   _ = checked_polygon(polygon(rings), 0) catch problem {

@@ -1,8 +1,8 @@
 // Fills in the table from the cells of a sweep.
-import /sweep/examples { example_in, example_outside }
-import /sweep/marks { Mark, compare_marks }
-import /sweep/sweep { Place, visit_cells }
-import /exact/spot { Spot }
+import ../sweep/examples { example_in, example_outside }
+import ../sweep/marks { Mark, compare_marks }
+import ../sweep/sweep { Place, visit_cells }
+import ../exact/spot { Spot }
 import ./tables { Dimension, Meeting, Table, table_of, with_itself }
 
 // A cell that shows that two parts meet.

@@ -1,6 +1,6 @@
-import /exact/fraction { exact_point }
-import /exact/grid { Point }
-import /exact/spot { Spot }
+import ../exact/fraction { exact_point }
+import ../exact/grid { Point }
+import ../exact/spot { Spot }
 
 // Each meeting's example is its row and its column.
 fn parsed(symbols: Str) -> Table {
