@@ -126,7 +126,7 @@ fn Sweep.lift_strands(edit self, node: Spot, edit covers: [Cover; 2]) {
 // An edge that ends here joins the fan with a count of -1, which cancels it when the fan is
 // settled.
 fn Sweep.read_marks(edit self, node: Spot, edit covers: [Cover; 2]) {
-  vertex = @next_vertex() else return
+  vertex = @next_vertex() else panic("the last node is a vertex")
   if node.compare(Spot(vertex)) != 0 { return }
   for shape in 0..2 {
     while @unread[shape].first() is some(mark) and mark.at == vertex {
