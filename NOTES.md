@@ -14,3 +14,16 @@
 4. Adding a vertex along a straight edge, or reversing a ring, never changes an answer.
 5. Two polygons are said to touch only when their boundaries meet and their interiors don't.
 6. A polygon with no clear inside is refused, and every other polygon is accepted.
+
+## Other rules
+- A shape may be empty. It's disjoint from every shape, equals only an empty one, and is never
+  within or covered by anything.
+- A shape that mixes kinds has the dimension of its largest kind, for `crosses` and `overlaps`.
+- A vertex that repeats the one before it is ignored.
+- A polyline may cross and retrace itself.
+- A ring may retrace an edge that has its inside on both sides, as a cut to a hole does. That edge
+  isn't part of the boundary of a shell. In a hole it's refused, since it borders no area.
+- Holes that touch may split a polygon's interior into pieces.
+- An example comes from the largest kind of piece in its meeting, so a meeting in lines has one on a
+  line and not at a stray point.
+- The example for the two exteriors is one step left of the leftmost vertex, or (0, 0) if there's none.

@@ -49,3 +49,8 @@ test "a hole needs the polygon's area all along it" {
 test "a polyline needs a length" {
   expect checked_polyline(path(each("", "1 1", "1 1, 1 1")), 3) fails :polyline_without_length(3)
 }
+
+test "a cut across a hole borders no area" {
+  hole = "1 1, 7 1, 7 7, 1 7, 1 4, 3 4, 5 5, 5 3, 3 4, 1 4"
+  expect verdict("{square}; {hole}") == "misplaced at (2, 4)"
+}
