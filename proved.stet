@@ -1,5 +1,54 @@
 // The laws that span several calls. This file is only here for its proofs.
-import ./topology/tables { Part, Relation, Table }
+import ./topology/tables { Dimension, Part, Relation, Table }
+
+// Whether a table fits a pattern in the OGC standard's notation, which goes row by row. T is any
+// meeting, F is none, and * is either.
+spec fn fits(found: Table, pattern: [u8]) -> Bool {
+  require pattern.size == 9
+
+  row_fits(found, :interior, pattern[0], pattern[1], pattern[2])
+    and row_fits(found, :boundary, pattern[3], pattern[4], pattern[5])
+    and row_fits(found, :exterior, pattern[6], pattern[7], pattern[8])
+}
+
+spec fn row_fits(found: Table, row: Part, interior: u8, boundary: u8, exterior: u8) -> Bool {
+  symbol_fits(interior, found.dimension(row, :interior))
+    and symbol_fits(boundary, found.dimension(row, :boundary))
+    and symbol_fits(exterior, found.dimension(row, :exterior))
+}
+
+spec fn symbol_fits(symbol: u8, dimension: Dimension) -> Bool {
+  symbol == '*' or (symbol == 'F') == (dimension == :nothing)
+}
+
+pub proof fn each_relation_has_its_patterns(found: Table) {
+  spec apart = fits(found, "FF*FF****")
+  claim found.holds(:disjoint) == apart
+  claim found.holds(:intersects) == not apart
+  claim found.holds(:equals) == fits(found, "**F**FFF*")
+  claim found.holds(:contains) == fits(found, "T*****FF*")
+  claim found.holds(:within) == fits(found, "T*F**F***")
+  claim found.holds(:covers) == (fits(found, "******FF*") and not apart)
+  claim found.holds(:covered_by) == (fits(found, "**F**F***") and not apart)
+}
+
+// Some of a shape's interior is of a larger kind than this, whatever it meets of the other shape.
+spec fn first_is_larger(found: Table, than: Dimension) -> Bool {
+  any part: Part { Int(found.dimension(:interior, part)) > Int(than) }
+}
+
+pub proof fn crossing_and_overlapping_differ_by_dimension(found: Table) {
+  spec common = found.dimension(:interior, :interior)
+  spec one_is_larger = first_is_larger(found, common) or first_is_larger(found.transposed(), common)
+  spec is_partly_shared =
+    common != :nothing and not fits(found, "**F**F***") and not fits(found, "******FF*")
+  claim found.holds(:crosses) == (is_partly_shared and one_is_larger)
+  claim found.holds(:overlaps) == (is_partly_shared and not one_is_larger)
+}
+
+pub proof fn the_list_has_just_the_relations_that_hold(found: Table, relation: Relation) {
+  claim found.relations().has(relation) == found.holds(relation)
+}
 
 pub proof fn touching_is_meeting_only_at_a_boundary(found: Table) {
   claim found.holds(:touches)

@@ -69,6 +69,17 @@ test related {
   "{rail} + points 0 0", "points 0 0"                              => "FF10F0FF2 [touches, covers]"
 }
 
+// Shapes that both have area may still cross, where a line or a point of one is in the other.
+const flagpole = "polygon 0 0, 2 0, 2 2, 0 2 + line 2 1, 5 1"
+
+test related {
+  flagpole, "polygon 4 0, 6 0, 6 2, 4 2"            => "1020F1212 [crosses]"
+  "{square} + points 8 1", "polygon 7 0, 12 0, 7 5" => "0F2FF1212 [crosses]"
+  flagpole, "polygon 7 0, 9 0, 9 2 + line 3 0, 3 2" => "0F2FF1212 [crosses]"
+  flagpole, "line 4 1, 9 1"                         => "1020F1102 [crosses]"
+  "{rail} + points 3 3", "points 3 3, 4 4"          => "0F1FF00F2 [crosses]"
+}
+
 test "an example is in the middle of a piece of its meeting" {
   first = Shape.polygon(path("0 0, 6 0, 6 6, 0 6"))
   found = first.relate(Shape.polyline(path("2 3, 10 4")))

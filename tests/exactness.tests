@@ -1,6 +1,6 @@
 // The package against the model.
 import random
-import ../relate { ExactPoint, Fraction, Part }
+import ../relate { ExactPoint, Fraction, Part, Relation }
 import ./model { Probe, Ratio }
 import ./scribbles { is_accepted, random_pair, random_polygon }
 
@@ -10,11 +10,15 @@ fn ratio_of(fraction: Fraction) -> Ratio? {
 
 fn probe_at(point: ExactPoint) -> Probe? { Probe(try ratio_of(point.x), try ratio_of(point.y)) }
 
-test "the table is the model's" (seed: u64) {
+test "the table and the relations are the model's" (seed: u64) {
   var rng = random.new(seed)
   for _ in 0..20 {
     (first, second) = random_pair(edit rng)
-    expect "{first.shape().relate(second.shape())}" == model.table_text(first, second)
+    found = first.shape().relate(second.shape())
+    symbols = model.table_text(first, second)
+    expect "{found}" == symbols
+    expect found.relations()
+      == Relation.all.filter(relation => model.holds(relation, first, second, symbols))
   }
 }
 

@@ -1,7 +1,7 @@
 // A slow model, which shares no geometry with the package. It cuts the plane along a vertical line
 // at every vertex and crossing, takes a sample of each piece, and asks the definitions where that
 // is. It's only for coordinates from 0 to 8.
-import ../relate { Part, Point, Polygon }
+import ../relate { Part, Point, Polygon, Relation }
 import ./notation { Drawing }
 
 pub data Ratio { top: Int, bottom: Int }
@@ -156,4 +156,33 @@ pub fn is_valid(polygon: Polygon) -> Bool {
     and off_edges.all(probe => {
       polygon.holes.count(hole => winding(hole, probe) != 0) <= winding(polygon.shell, probe).abs()
     })
+}
+
+// Whether README.md's rule for a relation holds, given the text of the drawings' table. The shapes'
+// dimensions come from what was drawn, where the package reads them from its table.
+pub fn holds(relation: Relation, first: Drawing, second: Drawing, symbols: Str) -> Bool {
+  intersect = [0, 1, 3, 4].any(cell => symbols[cell] != 'F')
+  first_is_inside = symbols[2] == 'F' and symbols[5] == 'F'
+  second_is_inside = symbols[6] == 'F' and symbols[7] == 'F'
+  common = symbols[0].to_digit(10).map(digit => Int(digit)) else -1
+  both_stick_out = not first_is_inside and not second_is_inside
+  dimensions = [dimension_of(first), dimension_of(second)]
+  match relation {
+    :equals => first_is_inside and second_is_inside
+    :intersects => intersect
+    :disjoint => not intersect
+    :touches => intersect and common < 0
+    :covers => intersect and second_is_inside
+    :covered_by => intersect and first_is_inside
+    :contains => common >= 0 and second_is_inside
+    :within => common >= 0 and first_is_inside
+    :overlaps => both_stick_out and dimensions.all(dimension => dimension == common)
+    :crosses => both_stick_out and dimensions.any(dimension => 0 <= common < dimension)
+  }
+}
+
+fn dimension_of(drawing: Drawing) -> Int {
+  if not drawing.polygons.is_empty() { return 2 }
+  if not drawing.polylines.is_empty() { return 1 }
+  if drawing.points.is_empty() { -1 } else { 0 }
 }
