@@ -3,6 +3,7 @@ import random
 import ../relate { ExactPoint, Fraction, Part, Relation }
 import ./model { Probe, Ratio }
 import ./scribbles { is_accepted, random_pair, random_polygon }
+import ./walker { Figure }
 
 fn ratio_of(fraction: Fraction) -> Ratio? {
   Ratio(try fraction.numerator.to_int(), try fraction.denominator.to_int())
@@ -42,5 +43,13 @@ test "a polygon is accepted just when the model finds it valid" (seed: u64) {
   for size in 2..=8 {
     polygon = random_polygon(edit rng, size)
     expect is_accepted(polygon) == model.is_valid(polygon)
+  }
+}
+
+test "the two models agree" (seed: u64) {
+  var rng = random.new(seed)
+  for _ in 0..5 {
+    (first, second) = random_pair(edit rng)
+    expect walker.table_text(Figure(first), Figure(second)) == model.table_text(first, second)
   }
 }
