@@ -1,6 +1,8 @@
 // The package against the model.
 import random
 import ../relate { ExactPoint, Fraction, Part, Relation }
+import ./judge { expect_right_table, expect_right_verdict }
+import ./notation { Drawing }
 import ./model { Probe, Ratio }
 import ./scribbles { is_accepted, random_pair, random_polygon }
 import ./walker { Figure }
@@ -43,13 +45,15 @@ test "a polygon is accepted just when the model finds it valid" (seed: u64) {
   for size in 2..=8 {
     polygon = random_polygon(edit rng, size)
     expect is_accepted(polygon) == model.is_valid(polygon)
+    expect_right_verdict(Drawing { polygons: [polygon] })
   }
 }
 
-test "the two models agree" (seed: u64) {
+test "the second model agrees with the first, and with the package" (seed: u64) {
   var rng = random.new(seed)
   for _ in 0..5 {
     (first, second) = random_pair(edit rng)
     expect walker.table_text(Figure(first), Figure(second)) == model.table_text(first, second)
+    expect_right_table(first, second)
   }
 }

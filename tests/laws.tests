@@ -2,26 +2,10 @@
 // examples are too.
 import random { Rng }
 import ../relate { Fraction, Part, Point, Polygon, Shape, Table }
-import ./notation { Drawing }
+import ./notation { Drawing, moved, redrawn }
 import ./scribbles { accepted_polygon, random_pair, random_polygon }
 
 fn related(first: Drawing, second: Drawing) -> Table { first.shape().relate(second.shape()) }
-
-fn redrawn(drawing: Drawing, redraw: fn([Point], Bool) -> List<Point>) -> Drawing {
-  polylines = drawing.polylines.map(line => redraw(line, false))
-  polygons = drawing.polygons.map(polygon => {
-    Polygon {
-      shell: redraw(polygon.shell, true),
-      holes: polygon.holes.map(hole => redraw(hole, true)),
-    }
-  })
-
-  Drawing { ..drawing, polylines, polygons }
-}
-
-fn moved(drawing: Drawing, move: fn(Point) -> Point) -> Drawing {
-  Drawing { ..redrawn(drawing, (path, _) => path.map(move)), points: drawing.points.map(move) }
-}
 
 // This leaves room for vertices at each sixth of every edge.
 fn enlarged(drawing: Drawing) -> Drawing {

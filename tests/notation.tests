@@ -40,3 +40,20 @@ pub fn drawing(text: Str) -> Drawing {
 
   found
 }
+
+// `redraw` is told whether each path is a ring.
+pub fn redrawn(drawing: Drawing, redraw: fn([Point], Bool) -> List<Point>) -> Drawing {
+  polylines = drawing.polylines.map(line => redraw(line, false))
+  polygons = drawing.polygons.map(polygon => {
+    Polygon {
+      shell: redraw(polygon.shell, true),
+      holes: polygon.holes.map(hole => redraw(hole, true)),
+    }
+  })
+
+  Drawing { ..drawing, polylines, polygons }
+}
+
+pub fn moved(drawing: Drawing, move: fn(Point) -> Point) -> Drawing {
+  Drawing { ..redrawn(drawing, (path, _) => path.map(move)), points: drawing.points.map(move) }
+}

@@ -4,7 +4,7 @@
 // It stops at every vertex and crossing, and asks the definitions about that point, each edge that
 // leaves it, and each wedge between those edges. Every piece of the plane reaches such a stop.
 import big { Integer }
-import ../relate { ExactPoint, Part, Point, Polygon }
+import ../relate { ExactPoint, InvalidShape, Part, Point, Polygon, Ring }
 import ./notation { Drawing }
 
 data Vector { x: i128, y: i128 }
@@ -204,4 +204,81 @@ pub fn table_text(first: Figure, second: Figure) -> Text {
   }
 
   dimensions.map(dimension => if dimension < 0 { "F" } else { "{dimension}" }).join("")
+}
+
+// Returns 2 if the two parts meet all around this point, 1 if they meet along something that leaves
+// it, 0 if they only meet at it, and -1 if it isn't in both.
+pub fn dimension_at(
+  point: ExactPoint,
+  first: Figure,
+  row: Part,
+  second: Figure,
+  column: Part,
+) -> Int {
+  probe = probe_at(point)
+  edges = first.edges() + second.edges()
+  samples = samples_around(probe, edges)
+  inside =
+    samples.filter(((near, _)) => first.part_at(near) == row and second.part_at(near) == column)
+  if not inside.any(((_, dimension)) => dimension == 0) { return -1 }
+  if inside.size == samples.size { return 2 }
+  Int(inside.size > 1)
+}
+
+// A point of a ring has to border some area, and the ring has to go around all of it once, one way.
+fn is_tangled_at(ring: [Edge], probe: Probe) -> Bool {
+  windings =
+    Set.of(surroundings(probe, ring).map(near => winding(ring, near))).difference(Set.of([0]))
+  windings != Set.of([1]) and windings != Set.of([-1])
+}
+
+// A point of a ring has to border some of the polygon, and holes may only take away what's there.
+fn Area.is_misplaced_at(self, probe: Probe) -> Bool {
+  around = surroundings(probe, @edges())
+  not around.any(near => @fills(near))
+    or around.any(
+      near => @holes.count(hole => winding(hole, near) != 0) > winding(@shell, near).abs()
+    )
+}
+
+// Whether the test holds anywhere on these edges.
+fn is_anywhere(edges: [Edge], is_flaw: fn(Probe) -> Bool) -> Bool {
+  stops(edges).any(stop => {
+    samples_around(stop, edges)
+      .any(((probe, _)) => edges.any(edge => edge.has(probe)) and is_flaw(probe))
+  })
+}
+
+fn is_tangled(ring: [Edge]) -> Bool { is_anywhere(ring, probe => is_tangled_at(ring, probe)) }
+
+pub fn is_valid(polygon: Polygon) -> Bool {
+  area = Area(polygon)
+  not is_tangled(area.shell)
+    and not area.holes.any(hole => is_tangled(hole))
+    and not is_anywhere(area.edges(), probe => area.is_misplaced_at(probe))
+}
+
+// Whether what a refusal says is true of the piece that it names, at the point that it names.
+pub fn is_fair(refusal: InvalidShape, drawing: Drawing) -> Bool {
+  match refusal {
+    :polyline_without_length(line) => edges_of(drawing.polylines[line]).all(edge => edge.is_dot())
+    :ring_without_area(ring) => is_flat(ring_named(ring, drawing))
+    :tangled_ring(ring, at) => {
+      edges = ring_named(ring, drawing)
+      edges.any(edge => edge.has(probe_at(at))) and is_tangled_at(edges, probe_at(at))
+    }
+    :misplaced_hole(polygon, at) => {
+      area = Area(drawing.polygons[polygon])
+      area.edges().any(edge => edge.has(probe_at(at))) and area.is_misplaced_at(probe_at(at))
+    }
+  }
+}
+
+fn ring_named(ring: Ring, drawing: Drawing) -> List<Edge> {
+  area = Area(drawing.polygons[ring.polygon])
+  if ring.hole is some(hole) { area.holes[hole] } else { area.shell }
+}
+
+fn is_flat(ring: [Edge]) -> Bool {
+  ring.all(a => ring.all(b => a.step.cross(whole(b.step.x), whole(b.step.y)).is_zero()))
 }
