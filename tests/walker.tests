@@ -12,6 +12,11 @@ data Vector { x: i128, y: i128 }
 fn Vector.to_the_left(self) -> Vector { Vector { x: -@y, y: @x } }
 fn Vector.opposite(self) -> Vector { Vector { x: -@x, y: -@y } }
 
+fn Vector.heads_like(self, other: Vector) -> Bool {
+  (@x.sign(), @y.sign()) == (other.x.sign(), other.y.sign())
+    and @cross(whole(other.x), whole(other.y)).is_zero()
+}
+
 fn Vector.cross(self, x: Integer, y: Integer) -> Integer { whole(@x).mul(y).sub(whole(@y).mul(x)) }
 
 fn whole(number: i128) -> Integer { Integer.from_i128(number) }
@@ -204,6 +209,25 @@ pub fn table_text(first: Figure, second: Figure) -> Text {
   }
 
   dimensions.map(dimension => if dimension < 0 { "F" } else { "{dimension}" }).join("")
+}
+
+// Returns how many nodes the two figures make, and how many edges there are between those nodes.
+// A vertex that a path runs straight through counts as a node.
+pub fn nodes_and_edges(first: Figure, second: Figure) -> (Int, Int) {
+  edges = first.edges() + second.edges()
+  nodes = stops(edges)
+  ends = nodes.sum(node => {
+    var leaving = List<Vector>()
+    for ray in rays(node, edges) {
+      if leaving.any(known => known.heads_like(ray)) { continue }
+      probe = node.drifted(ray)
+      if edges.any(edge => edge.has(probe)) { leaving.push(ray) }
+    }
+
+    leaving.size
+  })
+
+  (nodes.size, ends / 2)
 }
 
 // Returns 2 if the two parts meet all around this point, 1 if they meet along something that leaves
