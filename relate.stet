@@ -5,8 +5,8 @@ pub module
 
 import ./exact/fraction
 import ./exact/grid
-import ./sweep/marks { Mark, point_mark, sort_marks }
-import ./topology/outlines { checked_polygon, checked_polyline }
+import ./sweep/marks { Mark, is_in_order, marks_of_point, point_mark, sort_marks }
+import ./topology/outlines { checked_polygon, checked_polyline, polygon_outline, polyline_outline }
 import ./topology/survey { survey, swapping_transposes }
 import ./topology/tables
 
@@ -29,6 +29,22 @@ pub type Fraction = fraction.Fraction
 // Points, polylines and polygons that have been checked and sorted. Make one once, and compare it
 // as often as you like.
 pub type Shape { marks: List<Mark> }
+  claim is_in_order(@marks)
+
+// Whether a shape has every point, edge and end of these pieces, and nothing else.
+spec fn Shape.is_made_of(
+  self,
+  points: [Point],
+  polylines: [List<Point>],
+  polygons: [Polygon],
+) -> Bool {
+  is_permutation(
+    @marks,
+    points.map(marks_of_point)
+      + polylines.flat_map(polyline_outline)
+      + polygons.flat_map(polygon_outline),
+  )
+}
 
 // The shape is the union of all these, which may overlap each other. There may be none at all.
 pub fn Shape.new(
@@ -36,21 +52,48 @@ pub fn Shape.new(
   polylines: [List<Point>] = [],
   polygons: [Polygon] = [],
 ) -> Shape fails InvalidShape {
+  claim if succeeds { result.is_made_of(points, polylines, polygons) }
+
   var marks = points.map(point_mark)
-  for position, polyline in polylines { marks.append(checked_polyline(polyline, position)) }
-  for position, polygon in polygons { marks.append(checked_polygon(polygon, position)) }
+  for position, polyline in polylines {
+    invariant marks == points.map(marks_of_point) + polylines[..position].flat_map(polyline_outline)
+
+    marks.append(checked_polyline(polyline, position))
+  }
+
+  for position, polygon in polygons {
+    invariant is_permutation(
+      marks,
+      points.map(marks_of_point)
+        + polylines.flat_map(polyline_outline)
+        + polygons[..position].flat_map(polygon_outline),
+    )
+
+    marks.append(checked_polygon(polygon, position))
+  }
+
   sort_marks(edit marks)
   Shape { marks }
 }
 
-pub fn Shape.point(point: Point) -> Shape { Shape { marks: [point_mark(point)] } }
+pub fn Shape.point(point: Point) -> Shape {
+  claim result.is_made_of([point], [], [])
+
+  Shape { marks: [point_mark(point)] }
+}
 
 pub fn Shape.polyline(take vertices: List<Point>) -> Shape fails InvalidShape {
+  claim if succeeds { result.is_made_of([], [old vertices], []) }
+
   Shape(polylines: [vertices])
 }
 
 pub fn Shape.polygon(take shell: List<Point>, take holes: List<List<Point>> = []) -> Shape
     fails InvalidShape {
+  claim if succeeds {
+    result.is_made_of([], [], [Polygon { shell: old shell, holes: old holes }])
+  }
+
   Shape(polygons: [Polygon { shell, holes }])
 }
 

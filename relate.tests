@@ -1,5 +1,7 @@
 // The tables here were worked out by hand, from the OGC standard's definitions.
+import random
 import ./tests/notation { drawing, path }
+import ./tests/scribbles { changed_polygon, grown_polygon }
 
 fn related(first: Str, second: Str) -> Text {
   found = drawing(first).shape().relate(drawing(second).shape())
@@ -106,4 +108,29 @@ test "a refusal names the piece at fault" {
   })
 
   expect drawing("{square} + {frame}; 7 7, 8 7, 7 8").shape() fails :misplaced_hole(1, _)
+}
+
+fn outcome(make: fn() -> Shape fails InvalidShape) -> (Shape?, InvalidShape?) {
+  (some(make() catch refusal { return (none, refusal) }), none)
+}
+
+test "the short way to make a point or a polyline gives the same shape" (
+  point: Point,
+  line: List<Point>,
+) {
+  expect Shape.point(point) == Shape(points: [point])
+  expect outcome(() => Shape.polyline(line)) == outcome(() => Shape(polylines: [line]))
+}
+
+test "the short way to make a polygon gives the same shape, or the same refusal" (seed: u64) {
+  var rng = random.new(seed)
+  center = Point(3, -7)
+  polygon = changed_polygon(edit rng, grown_polygon(edit rng, center, 9, rng.below(40)), center, 9)
+  expect outcome(() => Shape.polygon(polygon.shell, polygon.holes))
+    == outcome(() => Shape(polygons: [polygon]))
+}
+
+test "a point is where it was put" {
+  found = Shape.point(Point(5, 1)).relate(Shape.polygon(path("4 0, 6 0, 6 2, 4 2")))
+  expect found.example(:interior, :interior)?.to_point() == Point(5, 1)
 }

@@ -5,6 +5,8 @@
 import ../exact/grid { Point, Segment }
 import ../exact/whole { Whole }
 
+part mark_proofs
+
 // A floor is an edge of a ring that has its polygon above it, and a ceiling has it below.
 pub type Role = lone_point | line_end | line | floor | ceiling
 
@@ -20,7 +22,11 @@ pub fn Mark.edge(self) -> Segment {
 // No two different marks tie, so a sorted list doesn't depend on the order that they were added in.
 fn Mark.key(self) -> (Point, Point, Int) { (@at, @other_end, Int(@role)) }
 
-pub fn sort_marks(edit marks: [Mark]) { marks.sort_by(mark => mark.key()) }
+pub fn sort_marks(edit marks: [Mark]) {
+  claim is_permutation(marks, old marks) and is_in_order(marks)
+
+  marks.sort_by(mark => mark.key())
+}
 
 // Puts whole shapes in an order. It returns -1 or 1, or 0 if their marks are the same.
 pub fn compare_marks(first: [Mark], second: [Mark]) -> Int {
@@ -51,18 +57,31 @@ pub fn point_mark(point: Point) -> Mark { Mark { at: point, other_end: point, ro
 
 pub fn polyline_marks(corners: [Point]) -> List<Mark> {
   require corners.size >= 2
+  claim result == marks_of_line(corners)
 
   ends = [corners[0], corners[corners.size - 1]]
   var marks = ends.map(end => Mark { at: end, other_end: end, role: :line_end })
-  for i in 1..corners.size { marks.extend(edge_marks(corners[i - 1], corners[i], :line)) }
+  for i in 1..corners.size {
+    invariant marks == [end_mark(ends[0]), end_mark(ends[1])] + marks_along(corners[..i], :neither)
+
+    marks.extend(edge_marks(corners[i - 1], corners[i], :line))
+  }
+
   marks
 }
 
 // The ring may run either way around.
 pub fn ring_marks(corners: [Point], is_hole: Bool) -> List<Mark> {
+  claim result == marks_of_ring(corners, is_hole)
+
   is_filled_on_left = is_counterclockwise(corners) != is_hole
   var marks = List<Mark>()
   for i, start in corners {
+    invariant marks == marks_along(
+      closed(corners).first_items(i + 1),
+      if is_filled_on_left { :left } else { :right },
+    )
+
     end = corners[(i + 1) % corners.size]
     role: Role = if (start < end) == is_filled_on_left { :floor } else { :ceiling }
     marks.extend(edge_marks(start, end, role))
@@ -76,8 +95,14 @@ fn edge_marks(a: Point, b: Point, role: Role) -> [Mark; 2] {
 }
 
 fn is_counterclockwise(ring: [Point]) -> Bool {
+  claim result == (shoelace(closed(ring)) > 0)
+
   var twice_area = Whole(0)
   for i in 2..ring.size {
+    invariant if ring.size >= 2 {
+      twice_area.value() == shoelace(ring[..i]) + sweep_of(ring[i - 1], ring[0])
+    }
+
     twice_area = twice_area.plus(Segment(ring[0], ring[i - 1]).cross(Segment(ring[0], ring[i])))
   }
 

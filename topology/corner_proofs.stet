@@ -23,7 +23,21 @@ pub proof fn a_vertex_on_the_closing_edge_is_dropped(ring: [Point], added: Point
   same_corners(ring, added, [ring[0]])
 }
 
-spec fn corners_of(path: [Point]) -> [Point] {
+pub spec fn corners_of_ring(ring: [Point]) -> [Point] {
+  if ring.size == 0 { [] } else { opened(corners_of(ring + [ring[0]])) }
+}
+
+spec fn opened(path: [Point]) -> [Point] {
+  size = path.size
+  if size < 2 { return [] }
+  if size > 2 and in_line(path[size - 2], path[size - 1], path[1]) {
+    path[1..size - 1]
+  } else {
+    path[..size - 1]
+  }
+}
+
+pub spec fn corners_of(path: [Point]) -> [Point] {
   claim result.last() == path.last() and result.size <= path.size
 
   last = path.last() else return []

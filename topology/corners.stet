@@ -27,6 +27,8 @@ fn runs_straight_to(path: [Point], next: Point) -> Bool {
 
 // The ring may repeat its first vertex at its end. The result never does.
 pub fn ring_corners(ring: [Point]) -> List<Point> {
+  claim result == corners_of_ring(ring)
+
   first = ring.first() else return []
   without_seam(path_corners(ring + [first]))
 }

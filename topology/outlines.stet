@@ -3,9 +3,9 @@ import ../exact/fraction { ExactPoint }
 import ../exact/grid { Point }
 import ../sweep/cover { Cover }
 import ../sweep/examples { example_in }
-import ../sweep/marks { Mark, polyline_marks, ring_marks, sort_marks }
+import ../sweep/marks { Mark, marks_of_line, marks_of_ring, polyline_marks, ring_marks, sort_marks }
 import ../sweep/sweep { visit_cells }
-import ./corners { path_corners, ring_corners }
+import ./corners { corners_of, corners_of_ring, path_corners, ring_corners }
 
 // Each ring may run either way around, and may repeat its first vertex at its end.
 pub data Polygon { shell: List<Point>, holes: List<List<Point>> = [] }
@@ -40,16 +40,37 @@ pub InvalidShape is Shown {
   }
 }
 
+pub spec fn polyline_outline(vertices: [Point]) -> [Mark] { marks_of_line(corners_of(vertices)) }
+
+pub spec fn polygon_outline(polygon: Polygon) -> [Mark] {
+  ring_outline(polygon.shell, false) + polygon.holes.flat_map(hole => ring_outline(hole, true))
+}
+
+spec fn ring_outline(vertices: [Point], is_hole: Bool) -> [Mark] {
+  marks_of_ring(corners_of_ring(vertices), is_hole)
+}
+
 pub fn checked_polyline(vertices: [Point], position: Int) -> List<Mark> fails InvalidShape {
+  claim fails == every vertex in vertices { vertex == vertices[0] }
+  claim if succeeds { result == polyline_outline(vertices) }
+
   corners = path_corners(vertices)
   if corners.size < 2 { fail :polyline_without_length(position) }
   polyline_marks(corners)
 }
 
 pub fn checked_polygon(polygon: Polygon, position: Int) -> List<Mark> fails InvalidShape {
+  claim if succeeds { is_permutation(result, polygon_outline(polygon)) }
+
   var marks = checked_ring(polygon.shell, Ring { polygon: position })
   if polygon.holes.is_empty() { return marks }
   for hole, vertices in polygon.holes {
+    invariant is_permutation(
+      marks,
+      ring_outline(polygon.shell, false)
+        + polygon.holes[..hole].flat_map(ring => ring_outline(ring, true)),
+    )
+
     marks.append(checked_ring(vertices, Ring { polygon: position, hole }))
   }
 
@@ -59,6 +80,10 @@ pub fn checked_polygon(polygon: Polygon, position: Int) -> List<Mark> fails Inva
 }
 
 fn checked_ring(vertices: [Point], ring: Ring) -> List<Mark> fails InvalidShape {
+  claim if succeeds {
+    is_permutation(result, ring_outline(vertices, ring.hole is not none))
+  }
+
   corners = ring_corners(vertices)
   if corners.size < 3 { fail :ring_without_area(ring) }
   var marks = ring_marks(corners, is_hole: ring.hole is not none)
