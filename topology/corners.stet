@@ -2,7 +2,7 @@
 // them along a straight edge can't change an answer.
 import ../exact/grid { Point, Segment }
 
-part corner_proofs
+part corner_proofs, reversal_proofs
 
 // Leaves out each vertex that repeats the one before it, or that the path runs straight through.
 // One where the path doubles back is a corner.
