@@ -6,9 +6,14 @@ pub module
 import ./exact/fraction
 import ./exact/grid
 import ./sweep/marks { Mark, is_in_order, marks_of_point, point_mark, sort_marks }
-import ./topology/outlines { checked_polygon, checked_polyline, polygon_outline, polyline_outline }
+import ./topology/outlines {
+  checked_polygon, checked_polyline, is_redrawn_polygon, is_redrawn_polyline, polygon_outline,
+  polyline_outline,
+}
 import ./topology/survey { survey, swapping_transposes }
 import ./topology/tables
+
+part redrawing_proofs
 
 // What a shape is made from.
 pub type Point = grid.Point

@@ -1,4 +1,4 @@
-// Which marks a polyline or a ring has to have, in terms that proofs can use.
+// Which marks a polyline or a ring has to have, and the proof that its direction doesn't matter.
 part of marks
 
 pub spec fn is_in_order(marks: [Mark]) -> Bool { marks.sorted((a, b) => a.key() < b.key()) }
@@ -49,4 +49,75 @@ spec fn marks_of_edge(start: Point, end: Point, filled: Side) -> [Mark] {
   }
 
   [Mark { at: start, other_end: end, role }, Mark { at: end, other_end: start, role }]
+}
+
+pub proof fn there_is_one_order(first: [Mark], second: [Mark]) {
+  require is_permutation(first, second), is_in_order(first), is_in_order(second)
+  claim first == second
+
+  permutation_sorted(first, second, (a, b) => a.key() < b.key())
+}
+
+pub proof fn reversing_a_line_keeps_the_marks(path: [Point]) {
+  claim is_permutation(marks_of_line(path.reversed()), marks_of_line(path))
+
+  walking_backward(path, :neither, :neither)
+}
+
+// A ring with no area turns neither way, so nothing says which side of it is filled.
+pub proof fn reversing_a_ring_keeps_the_marks(ring: [Point], is_hole: Bool) {
+  require has_no_repeats(closed(ring))
+
+  spec backward = advanced(ring).reversed()
+  claim shoelace(closed(backward)) == -shoelace(closed(ring))
+  claim if shoelace(closed(ring)) != 0 {
+    is_permutation(marks_of_ring(backward, is_hole), marks_of_ring(ring, is_hole))
+  }
+
+  prove closed(backward) == closed(ring).reversed()
+  walking_backward(closed(ring), :left, :right)
+  walking_backward(closed(ring), :right, :left)
+}
+
+pub proof fn advancing_keeps_the_marks(ring: [Point], is_hole: Bool) {
+  claim shoelace(closed(advanced(ring))) == shoelace(closed(ring))
+  claim is_permutation(marks_of_ring(advanced(ring), is_hole), marks_of_ring(ring, is_hole))
+
+  if ring.size > 0 {
+    path = advanced(ring)
+    prove closed(ring) == [ring[0]] + path
+    prove closed(path)[..path.size] == path
+    starting_earlier(ring[0], path, :left)
+    starting_earlier(ring[0], path, :right)
+  }
+}
+
+proof fn starting_earlier(start: Point, path: [Point], filled: Side) {
+  require path.size > 0
+  claim shoelace([start] + path) == sweep_of(start, path[0]) + shoelace(path)
+  claim marks_along([start] + path, filled)
+    == marks_of_edge(start, path[0], filled) + marks_along(path, filled)
+
+  if path.size > 1 {
+    prove ([start] + path)[..path.size] == [start] + path[..path.size - 1]
+    starting_earlier(start, path[..path.size - 1], filled)
+  }
+}
+
+proof fn walking_backward(path: [Point], filled: Side, opposite: Side) {
+  require (filled == :left) == (opposite == :right), (filled == :right) == (opposite == :left)
+  require filled == :neither or has_no_repeats(path)
+  claim shoelace(path.reversed()) == -shoelace(path)
+  claim is_permutation(marks_along(path.reversed(), opposite), marks_along(path, filled))
+
+  if path.size >= 2 {
+    (rest, last) = (path[..path.size - 1], path[path.size - 1])
+    prove path.reversed() == [last] + rest.reversed()
+    starting_earlier(last, rest.reversed(), opposite)
+    walking_backward(rest, filled, opposite)
+    prove is_permutation(
+      marks_of_edge(last, rest[rest.size - 1], opposite),
+      marks_of_edge(rest[rest.size - 1], last, filled),
+    )
+  }
 }

@@ -4,6 +4,7 @@
 // vertical edge then needs no special case. It's the steepest of all, and its left side is "above".
 import ../exact/grid { Point, Segment }
 import ../exact/whole { Whole }
+import ../topology/corners { advanced, has_no_repeats }
 
 part mark_proofs
 

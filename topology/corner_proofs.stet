@@ -51,11 +51,11 @@ spec fn extended(corners: [Point], vertex: Point) -> [Point] {
   if is_straight { corners[..size - 1] + [vertex] } else { corners + [vertex] }
 }
 
-spec fn in_line(a: Point, b: Point, c: Point) -> Bool {
+pub spec fn in_line(a: Point, b: Point, c: Point) -> Bool {
   (a <= b <= c or c <= b <= a) and (c.x - a.x) * (b.y - a.y) == (c.y - a.y) * (b.x - a.x)
 }
 
-proof fn same_corners(before: [Point], added: Point, after: [Point]) {
+pub proof fn same_corners(before: [Point], added: Point, after: [Point]) {
   require before.size > 0, after.size > 0, in_line(before[before.size - 1], added, after[0])
   claim corners_of(before + [added] + after) == corners_of(before + after)
 

@@ -3,9 +3,13 @@ import ../exact/fraction { ExactPoint }
 import ../exact/grid { Point }
 import ../sweep/cover { Cover }
 import ../sweep/examples { example_in }
-import ../sweep/marks { Mark, marks_of_line, marks_of_ring, polyline_marks, ring_marks, sort_marks }
+import ../sweep/marks {
+  Mark, closed, shoelace, marks_of_line, marks_of_ring, polyline_marks, ring_marks, sort_marks,
+}
 import ../sweep/sweep { visit_cells }
-import ./corners { corners_of, corners_of_ring, path_corners, ring_corners }
+import ./corners { advanced, corners_of, corners_of_ring, in_line, path_corners, ring_corners }
+
+part outline_proofs
 
 // Each ring may run either way around, and may repeat its first vertex at its end.
 pub data Polygon { shell: List<Point>, holes: List<List<Point>> = [] }

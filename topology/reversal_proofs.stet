@@ -155,3 +155,23 @@ proof fn opening_backward(path: [Point]) {
 
   if path.size > 2 { in_line_both_ways(path[path.size - 2], path[0], path[1]) }
 }
+
+pub spec fn has_no_repeats(path: [Point]) -> Bool {
+  every i in 1..path.size { path[i - 1] != path[i] }
+}
+
+proof fn corners_never_repeat(path: [Point]) {
+  claim has_no_repeats(corners_of(path))
+
+  if path.size > 0 { corners_never_repeat(path[..path.size - 1]) }
+}
+
+pub proof fn ring_corners_never_repeat(ring: [Point]) {
+  spec corners = corners_of_ring(ring)
+  claim corners.size == 0 or has_no_repeats(corners + [corners[0]])
+
+  if ring.size > 0 {
+    corners_never_repeat(ring + [ring[0]])
+    the_first_vertex_is_kept(ring + [ring[0]])
+  }
+}
