@@ -12,9 +12,8 @@ pub proof fn redrawing_changes_nothing(
   new_polygons: [Polygon],
   other: Shape,
 ) {
-  require polylines.size == new_polylines.size, polygons.size == new_polygons.size
-  require every i in 0..polylines.size { is_redrawn_polyline(polylines[i], new_polylines[i]) }
-  require every i in 0..polygons.size { is_redrawn_polygon(polygons[i], new_polygons[i]) }
+  require are_redrawn_polylines(polylines, new_polylines),
+    are_redrawn_polygons(polygons, new_polygons)
 
   claim if Shape(points, polylines, polygons) returns shape
       and Shape(points, new_polylines, new_polygons) returns redrawn {
@@ -43,4 +42,28 @@ pub proof fn redrawing_changes_nothing(
       and Shape(points, new_polylines, new_polygons) returns redrawn {
     marks.there_is_one_order(shape.marks, redrawn.marks)
   }
+}
+
+// If both drawings are refused it's in the same words, and it never happens that only one is.
+pub proof fn redrawing_changes_no_refusal(
+  points: [Point],
+  polylines: [List<Point>],
+  polygons: [Polygon],
+  new_polylines: [List<Point>],
+  new_polygons: [Polygon],
+) {
+  require are_redrawn_polylines(polylines, new_polylines),
+    are_redrawn_polygons(polygons, new_polygons)
+
+  claim if Shape(points, polylines, polygons) fails before {
+    not (Shape(points, new_polylines, new_polygons) returns _)
+      and if Shape(points, new_polylines, new_polygons) fails after { before == after }
+  }
+
+  claim if Shape(points, new_polylines, new_polygons) fails _ {
+    not (Shape(points, polylines, polygons) returns _)
+  }
+
+  outlines.redrawn_polylines_keep_their_refusal(polylines, new_polylines, 0)
+  outlines.redrawn_polygons_keep_their_refusal(polygons, new_polygons, 0)
 }

@@ -7,8 +7,8 @@ import ./exact/fraction
 import ./exact/grid
 import ./sweep/marks { Mark, is_in_order, marks_of_point, point_mark, sort_marks }
 import ./topology/outlines {
-  checked_polygon, checked_polyline, is_redrawn_polygon, is_redrawn_polyline, polygon_outline,
-  polyline_outline,
+  checked_polygon, checked_polyline, are_redrawn_polygons, polygons_refusal, are_redrawn_polylines,
+  polylines_refusal, polygon_outline, polyline_outline,
 }
 import ./topology/survey { survey, swapping_transposes }
 import ./topology/tables
@@ -57,16 +57,23 @@ pub fn Shape.new(
   polylines: [List<Point>] = [],
   polygons: [Polygon] = [],
 ) -> Shape fails InvalidShape {
-  claim if succeeds { result.is_made_of(points, polylines, polygons) }
+  spec first_refusal = polylines_refusal(polylines, 0) else polygons_refusal(polygons, 0)
+  claim if succeeds {
+    result.is_made_of(points, polylines, polygons) and first_refusal is none
+  }
+
+  claim if fails refusal { first_refusal == refusal }
 
   var marks = points.map(point_mark)
   for position, polyline in polylines {
+    invariant polylines_refusal(polylines, position) == polylines_refusal(polylines, 0)
     invariant marks == points.map(marks_of_point) + polylines[..position].flat_map(polyline_outline)
 
     marks.append(checked_polyline(polyline, position))
   }
 
   for position, polygon in polygons {
+    invariant polygons_refusal(polygons, position) == polygons_refusal(polygons, 0)
     invariant is_permutation(
       marks,
       points.map(marks_of_point)

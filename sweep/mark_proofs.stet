@@ -14,6 +14,8 @@ pub spec fn marks_of_line(path: [Point]) -> [Mark] {
 
 // A shell has its polygon on the side that it turns toward, and a hole has it on the other.
 pub spec fn marks_of_ring(ring: [Point], is_hole: Bool) -> [Mark] {
+  claim result.size == 2 * ring.size
+
   turns_left = shoelace(closed(ring)) > 0
   marks_along(closed(ring), if turns_left != is_hole { :left } else { :right })
 }
@@ -36,6 +38,8 @@ spec fn end_mark(end: Point) -> Mark { Mark { at: end, other_end: end, role: :li
 type Side = left | right | neither
 
 spec fn marks_along(path: [Point], filled: Side) -> [Mark] {
+  claim result.size == 2 * max(path.size - 1, 0)
+
   if path.size < 2 { return [] }
   marks_along(path[..path.size - 1], filled)
     + marks_of_edge(path[path.size - 2], path[path.size - 1], filled)
@@ -119,5 +123,24 @@ proof fn walking_backward(path: [Point], filled: Side, opposite: Side) {
       marks_of_edge(last, rest[rest.size - 1], opposite),
       marks_of_edge(rest[rest.size - 1], last, filled),
     )
+  }
+}
+
+pub spec fn in_order(marks: [Mark]) -> [Mark] {
+  claim is_permutation(result, marks) and is_in_order(result)
+
+  last = marks.last() else return []
+  inserted(in_order(marks[..marks.size - 1]), last)
+}
+
+spec fn inserted(marks: [Mark], mark: Mark) -> [Mark] {
+  claim is_permutation(result, marks + [mark])
+  claim if is_in_order(marks) { is_in_order(result) }
+
+  last = marks.last() else return [mark]
+  if mark.key() < last.key() {
+    inserted(marks[..marks.size - 1], mark) + [last]
+  } else {
+    marks + [mark]
   }
 }

@@ -27,6 +27,16 @@ pub spec fn is_redrawn_polygon(polygon: Polygon, redrawn: Polygon) -> Bool {
     and every i in 0..polygon.holes.size { is_redrawn_ring(polygon.holes[i], redrawn.holes[i]) }
 }
 
+pub spec fn are_redrawn_polylines(polylines: [List<Point>], redrawn: [List<Point>]) -> Bool {
+  polylines.size == redrawn.size
+    and every i in 0..polylines.size { is_redrawn_polyline(polylines[i], redrawn[i]) }
+}
+
+pub spec fn are_redrawn_polygons(polygons: [Polygon], redrawn: [Polygon]) -> Bool {
+  polygons.size == redrawn.size
+    and every i in 0..polygons.size { is_redrawn_polygon(polygons[i], redrawn[i]) }
+}
+
 pub proof fn a_redrawn_polyline_keeps_its_outline(line: [Point], redrawn: [Point]) {
   require is_redrawn_polyline(line, redrawn)
   claim is_permutation(polyline_outline(line), polyline_outline(redrawn))

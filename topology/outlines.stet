@@ -4,12 +4,13 @@ import ../exact/grid { Point }
 import ../sweep/cover { Cover }
 import ../sweep/examples { example_in }
 import ../sweep/marks {
-  Mark, closed, shoelace, marks_of_line, marks_of_ring, polyline_marks, ring_marks, sort_marks,
+  Mark, closed, in_order, shoelace, marks_of_line, marks_of_ring, polyline_marks, ring_marks,
+  sort_marks, there_is_one_order,
 }
 import ../sweep/sweep { visit_cells }
 import ./corners { advanced, corners_of, corners_of_ring, in_line, path_corners, ring_corners }
 
-part outline_proofs
+part outline_proofs, refusal_proofs
 
 // Each ring may run either way around, and may repeat its first vertex at its end.
 pub data Polygon { shell: List<Point>, holes: List<List<Point>> = [] }
@@ -65,10 +66,14 @@ pub fn checked_polyline(vertices: [Point], position: Int) -> List<Mark> fails In
 
 pub fn checked_polygon(polygon: Polygon, position: Int) -> List<Mark> fails InvalidShape {
   claim if succeeds { is_permutation(result, polygon_outline(polygon)) }
+  claim if succeeds { polygon_refusal(polygon, position) is none }
+  claim if fails refusal { polygon_refusal(polygon, position) == refusal }
 
   var marks = checked_ring(polygon.shell, Ring { polygon: position })
   if polygon.holes.is_empty() { return marks }
   for hole, vertices in polygon.holes {
+    invariant holes_refusal(polygon.holes, position, hole)
+      == holes_refusal(polygon.holes, position, 0)
     invariant is_permutation(
       marks,
       ring_outline(polygon.shell, false)
@@ -79,7 +84,8 @@ pub fn checked_polygon(polygon: Polygon, position: Int) -> List<Mark> fails Inva
   }
 
   sort_marks(edit marks)
-  if first_flaw(marks, is_misplaced) is some(at) { fail :misplaced_hole(position, at) }
+  proof there_is_one_order(marks, in_order(polygon_outline(polygon)))
+  if first_misplacement(marks) is some(at) { fail :misplaced_hole(position, at) }
   marks
 }
 
@@ -88,11 +94,15 @@ fn checked_ring(vertices: [Point], ring: Ring) -> List<Mark> fails InvalidShape 
     is_permutation(result, ring_outline(vertices, ring.hole is not none))
   }
 
+  claim if succeeds { ring_refusal(vertices, ring) is none }
+  claim if fails refusal { ring_refusal(vertices, ring) == refusal }
+
   corners = ring_corners(vertices)
   if corners.size < 3 { fail :ring_without_area(ring) }
   var marks = ring_marks(corners, is_hole: ring.hole is not none)
   sort_marks(edit marks)
-  if first_flaw(marks, is_tangled) is some(at) { fail :tangled_ring(ring, at) }
+  proof there_is_one_order(marks, in_order(ring_outline(vertices, ring.hole is not none)))
+  if first_tangle(marks) is some(at) { fail :tangled_ring(ring, at) }
   marks
 }
 
@@ -108,6 +118,9 @@ fn is_misplaced(cover: Cover) -> Bool { cover.min_depth < 0 or borders_no_area(c
 fn borders_no_area(cover: Cover) -> Bool {
   cover.is_on_ring and cover.min_depth == 0 and cover.max_depth == 0
 }
+
+fn first_tangle(marks: [Mark]) -> ExactPoint? { first_flaw(marks, is_tangled) }
+fn first_misplacement(marks: [Mark]) -> ExactPoint? { first_flaw(marks, is_misplaced) }
 
 data Flaw { at: ExactPoint }
 
