@@ -10,7 +10,7 @@ import ./topology/outlines {
   checked_polygon, checked_polyline, are_redrawn_polygons, polygons_refusal, are_redrawn_polylines,
   polylines_refusal, polygon_outline, polyline_outline,
 }
-import ./topology/survey { survey, swapping_transposes }
+import ./topology/survey { areas_touch_only_at_their_boundaries, survey, swapping_transposes }
 import ./topology/tables
 
 part redrawing_proofs
@@ -118,4 +118,20 @@ pub proof fn swapping_transposes_the_table(first: Shape, second: Shape) {
   }
 
   swapping_transposes(first.marks, second.marks)
+}
+
+pub proof fn polygons_touch_only_at_their_boundaries(ours: [Polygon], theirs: [Polygon]) {
+  claim if Shape(polygons: ours) returns first
+      and Shape(polygons: theirs) returns second
+      and first.relate(second) returns found {
+    found.holds(:touches)
+      == (found.dimension(:boundary, :boundary) != :nothing
+        and found.dimension(:interior, :interior) == :nothing)
+  }
+
+  outlines.polygons_are_all_area(ours)
+  outlines.polygons_are_all_area(theirs)
+  if Shape(polygons: ours) returns first and Shape(polygons: theirs) returns second {
+    areas_touch_only_at_their_boundaries(first.marks, second.marks)
+  }
 }

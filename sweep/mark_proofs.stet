@@ -39,6 +39,9 @@ type Side = left | right | neither
 
 spec fn marks_along(path: [Point], filled: Side) -> [Mark] {
   claim result.size == 2 * max(path.size - 1, 0)
+  claim if filled != :neither {
+    every mark in result { mark.role is :floor | :ceiling }
+  }
 
   if path.size < 2 { return [] }
   marks_along(path[..path.size - 1], filled)

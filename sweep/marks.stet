@@ -20,6 +20,8 @@ pub fn Mark.edge(self) -> Segment {
   if @opens_edge() { Segment(@at, @other_end) } else { Segment(@other_end, @at) }
 }
 
+pub fn is_all_area(marks: [Mark]) -> Bool { marks.all(mark => mark.role is :floor | :ceiling) }
+
 // No two different marks tie, so a sorted list doesn't depend on the order that they were added in.
 fn Mark.key(self) -> (Point, Point, Int) { (@at, @other_end, Int(@role)) }
 

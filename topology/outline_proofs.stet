@@ -1,4 +1,5 @@
-// The proof that redrawing a polyline or a ring leaves its outline as it was.
+// The proof that redrawing a polyline or a ring leaves its outline as it was, and that
+// a polygon's outline has no lines or points in it.
 part of outlines
 
 // Whether `longer` is the path with one more vertex, anywhere on one of its edges.
@@ -113,4 +114,8 @@ proof fn reversing_keeps_the_outline(ring: [Point], is_hole: Bool) {
   marks.reversing_a_ring_keeps_the_marks(forward, is_hole)
   prove advanced(backward) == forward.reversed()
   marks.advancing_keeps_the_marks(backward, is_hole)
+}
+
+pub proof fn polygons_are_all_area(polygons: [Polygon]) {
+  claim every mark in polygons.flat_map(polygon_outline) { mark.role is :floor | :ceiling }
 }

@@ -1,6 +1,6 @@
 // Fills in the table from the cells of a sweep.
 import ../sweep/examples { example_in, example_outside }
-import ../sweep/marks { Mark, compare_marks }
+import ../sweep/marks { Mark, compare_marks, is_all_area }
 import ../sweep/sweep { Place, visit_cells }
 import ../exact/spot { Spot }
 import ./tables { Dimension, Meeting, Table, table_of, with_itself }
@@ -33,8 +33,15 @@ pub proof fn swapping_transposes(first: [Mark], second: [Mark]) {
   if swept_table(second, first) returns found { tables.transposing_twice_changes_nothing(found) }
 }
 
+pub proof fn areas_touch_only_at_their_boundaries(first: [Mark], second: [Mark]) {
+  require is_all_area(first), is_all_area(second)
+  claim if survey(first, second) returns found { not touches_inside(found) }
+}
+
 // Each meeting's example is in the first of its largest kind of cell.
 fn swept_table(first: [Mark], second: [Mark]) -> Table {
+  claim if is_all_area(first) and is_all_area(second) { not touches_inside(result) }
+
   var witnesses: [[Witness?; 3]; 3] = [[none; 3]; 3]
   visit_cells(first, second, (node, cell) => {
     edit best = witnesses[Int(cell.covers[0].part())][Int(cell.covers[1].part())]
@@ -43,7 +50,7 @@ fn swept_table(first: [Mark], second: [Mark]) -> Table {
   })
 
   shapes = [first, second]
-  table_of((row, column) => {
+  found = table_of((row, column) => {
     if row == :exterior and column == :exterior {
       return Meeting { dimension: :area, example: example_outside(shapes) }
     }
@@ -51,4 +58,16 @@ fn swept_table(first: [Mark], second: [Mark]) -> Table {
     Witness { place, node } = try witnesses[Int(row)][Int(column)]
     Meeting { dimension: dimension_of(place), example: example_in(place, node, shapes) }
   })
+
+  // A polygon has area beside all of its boundary, so that can't enter another one by itself.
+  if touches_inside(found) and is_all_area(first) and is_all_area(second) {
+    panic("polygons only touch where their boundaries meet")
+  }
+
+  found
+}
+
+// Whether the shapes only meet where the boundary of one is in the interior of the other.
+fn touches_inside(found: Table) -> Bool {
+  found.holds(:touches) and not found.meets(:boundary, :boundary)
 }

@@ -1,8 +1,9 @@
-// `survey` gets its symmetry by choosing an order. These check that the choice makes no difference.
 import random
 import ../exact/grid { Point }
+import ../tests/notation { drawing }
 import ../tests/scribbles { random_pair }
 
+// `survey` gets its symmetry by choosing an order, and that choice should make no difference.
 test "the other order would give the same table, transposed" (seed: u64) {
   var rng = random.new(seed)
   for _ in 0..20 {
@@ -29,4 +30,12 @@ test "the example for the two exteriors is one step left of the leftmost vertex"
   leftmost = paths.flat_map(path => path).min() else Point(1, 0)
   example = try survey(first.marks(), second.marks()).example(:exterior, :exterior)
   expect example.to_point() == Point(leftmost.x - 1, leftmost.y)
+}
+
+test "a point or a line may touch a polygon without their boundaries meeting" {
+  square = drawing("polygon 0 0, 6 0, 6 6, 0 6").marks()
+  other = drawing(each("points 6 3", "line 5 7, 7 5", "polygon 8 0, 9 0, 9 9 + points 6 3")).marks()
+  for found in [survey(square, other), survey(other, square)] {
+    expect found.holds(:touches) and not found.meets(:boundary, :boundary)
+  }
 }
