@@ -45,9 +45,20 @@ fn Segment.step(self) -> Point? {
 
 // Returns 1 if the point is to the left of this segment's line, -1 if it's to the right, and 0 if
 // it's on the line.
-pub fn Segment.side_of(self, point: Point) -> Int { @turn_to(Segment(@start, point)) }
+pub fn Segment.side_of(self, point: Point) -> Int {
+  claim result == sign_of(
+    (@end.x - @start.x) * (point.y - @start.y) - (@end.y - @start.y) * (point.x - @start.x)
+  )
+
+  @turn_to(Segment(@start, point))
+}
 
 // Whether the point is on the segment, which includes its ends.
 pub fn Segment.has(self, point: Point) -> Bool {
+  claim result
+    == ((@end.x - @start.x) * (point.y - @start.y) == (@end.y - @start.y) * (point.x - @start.x)
+      and min(@start.x, @end.x) <= point.x <= max(@start.x, @end.x)
+      and min(@start.y, @end.y) <= point.y <= max(@start.y, @end.y))
+
   (@start <= point <= @end or @end <= point <= @start) and @side_of(point) == 0
 }

@@ -7,6 +7,9 @@ pub type Spot { pub readonly x: Whole, pub readonly y: Whole, pub readonly scale
   claim @scale.value() > 0
 
 pub fn Spot.new(point: Point) -> Spot {
+  claim result.x.value() == point.x * result.scale.value()
+  claim result.y.value() == point.y * result.scale.value()
+
   Spot { x: Whole(point.x), y: Whole(point.y), scale: Whole(1) }
 }
 
@@ -43,12 +46,22 @@ fn along(segment: Segment, share: Whole, take scale: Whole) -> Spot {
 }
 
 pub fn Spot.moved_by(self, right: Int, up: Int) -> Spot {
+  claim result.scale.value() == @scale.value()
+  claim result.x.value() == @x.value() + right * @scale.value()
+  claim result.y.value() == @y.value() + up * @scale.value()
+
   x = @x.plus(Whole(right).times(@scale))
   y = @y.plus(Whole(up).times(@scale))
   Spot { x, y, scale: @scale }
 }
 
 pub fn Spot.halfway_to(self, other: Spot) -> Spot {
+  spec scales = @scale.value() * other.scale.value()
+  claim 2 * result.x.value() * scales
+    == (@x.value() * other.scale.value() + other.x.value() * @scale.value()) * result.scale.value()
+  claim 2 * result.y.value() * scales
+    == (@y.value() * other.scale.value() + other.y.value() * @scale.value()) * result.scale.value()
+
   Spot {
     x: @x.times(other.scale).plus(other.x.times(@scale)),
     y: @y.times(other.scale).plus(other.y.times(@scale)),
@@ -67,6 +80,8 @@ pub fn Spot.compare(self, other: Spot) -> Int {
 }
 
 pub fn Spot.compare_x(self, other: Spot) -> Int {
+  claim result == sign_of(@x.value() * other.scale.value() - other.x.value() * @scale.value())
+
   @x.times(other.scale).compare(other.x.times(@scale))
 }
 
