@@ -7,8 +7,8 @@ import ./exact/fraction
 import ./exact/grid
 import ./sweep/marks { Mark, is_in_order, marks_of_point, point_mark, sort_marks }
 import ./topology/outlines {
-  checked_polygon, checked_polyline, are_redrawn_polygons, polygons_refusal, are_redrawn_polylines,
-  polylines_refusal, polygon_outline, polyline_outline,
+  are_redrawn_polygons, are_redrawn_polylines, checked_polygon, checked_polyline, polygon_outline,
+  polygons_refusal, polyline_outline, polylines_refusal,
 }
 import ./topology/survey { areas_touch_only_at_their_boundaries, survey, swapping_transposes }
 import ./topology/tables
@@ -129,7 +129,10 @@ pub proof fn polygons_touch_only_at_their_boundaries(ours: [Polygon], theirs: [P
         and found.dimension(:interior, :interior) == :nothing)
   }
 
+  // `survey` checks the table if the first shape has no line or point,
   outlines.polygons_are_all_area(ours)
+
+  // and nor has the second.
   outlines.polygons_are_all_area(theirs)
   if Shape(polygons: ours) returns first and Shape(polygons: theirs) returns second {
     areas_touch_only_at_their_boundaries(first.marks, second.marks)

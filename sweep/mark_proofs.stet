@@ -61,8 +61,6 @@ spec fn marks_of_edge(start: Point, end: Point, filled: Side) -> [Mark] {
 pub proof fn there_is_one_order(first: [Mark], second: [Mark]) {
   require is_permutation(first, second), is_in_order(first), is_in_order(second)
   claim first == second
-
-  permutation_sorted(first, second, (a, b) => a.key() < b.key())
 }
 
 pub proof fn reversing_a_line_keeps_the_marks(path: [Point]) {
@@ -81,7 +79,6 @@ pub proof fn reversing_a_ring_keeps_the_marks(ring: [Point], is_hole: Bool) {
     is_permutation(marks_of_ring(backward, is_hole), marks_of_ring(ring, is_hole))
   }
 
-  prove closed(backward) == closed(ring).reversed()
   walking_backward(closed(ring), :left, :right)
   walking_backward(closed(ring), :right, :left)
 }
@@ -105,10 +102,7 @@ proof fn starting_earlier(start: Point, path: [Point], filled: Side) {
   claim marks_along([start] + path, filled)
     == marks_of_edge(start, path[0], filled) + marks_along(path, filled)
 
-  if path.size > 1 {
-    prove ([start] + path)[..path.size] == [start] + path[..path.size - 1]
-    starting_earlier(start, path[..path.size - 1], filled)
-  }
+  if path.size > 1 { starting_earlier(start, path[..path.size - 1], filled) }
 }
 
 proof fn walking_backward(path: [Point], filled: Side, opposite: Side) {

@@ -52,6 +52,8 @@ pub proof fn a_redrawn_polygon_keeps_its_outline(polygon: Polygon, redrawn: Poly
   claim is_permutation(polygon_outline(polygon), polygon_outline(redrawn))
 
   a_redrawn_ring_keeps_its_outline(polygon.shell, redrawn.shell, false)
+
+  // Each hole keeps its outline in the same way.
   prove every i in 0..polygon.holes.size {
     is_permutation(ring_outline(polygon.holes[i], true), ring_outline(redrawn.holes[i], true))
   } by {
@@ -87,7 +89,6 @@ proof fn adding_keeps_the_corners(path: [Point], longer: [Point]) {
       corners_of(longer) == corners_of(path)
     }
   } by {
-    prove path[..at] + path[at..] == path
     corners.same_corners(path[..at], longer[at], path[at..])
   }
 }

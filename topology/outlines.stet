@@ -4,7 +4,7 @@ import ../exact/grid { Point }
 import ../sweep/cover { Cover }
 import ../sweep/examples { example_in }
 import ../sweep/marks {
-  Mark, closed, in_order, shoelace, marks_of_line, marks_of_ring, polyline_marks, ring_marks,
+  Mark, closed, in_order, marks_of_line, marks_of_ring, polyline_marks, ring_marks, shoelace,
   sort_marks, there_is_one_order,
 }
 import ../sweep/sweep { visit_cells }
@@ -119,6 +119,7 @@ fn borders_no_area(cover: Cover) -> Bool {
   cover.is_on_ring and cover.min_depth == 0 and cover.max_depth == 0
 }
 
+// These have names so that a proof can make the very same calls as the code.
 fn first_tangle(marks: [Mark]) -> ExactPoint? { first_flaw(marks, is_tangled) }
 fn first_misplacement(marks: [Mark]) -> ExactPoint? { first_flaw(marks, is_misplaced) }
 

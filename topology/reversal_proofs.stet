@@ -12,27 +12,23 @@ pub proof fn reversing_keeps_the_corners(path: [Point]) {
   claim corners_of(path.reversed()) == corners_of(path).reversed()
 
   size = path.size
-  if size <= 2 {
-    short_corners(path)
-    short_corners(path.reversed())
-  } else if range_list(1, size - 1).first_where(i => is_straight_at(path, i)) is some(at) {
+  if range_list(1, size - 1).first_where(i => is_straight_at(path, i)) is some(at) {
     (before, after) = (path[..at], path[at + 1..])
-    prove path == before + [path[at]] + after
     prove path.reversed() == after.reversed() + [path[at]] + before.reversed()
     reversed_join(before, after)
     same_corners(before, path[at], after)
     same_corners(after.reversed(), path[at], before.reversed())
     reversing_keeps_the_corners(before + after)
-  } else {
+  } else if size > 2 {
     prove every i in 1..size - 1 { not is_straight_at(path, i) } by {
       prove range_list(1, size - 1)[i - 1] == i
     }
 
-    prove every i in 1..size - 1 { not is_straight_at(path.reversed(), i) } by {
-      prove not is_straight_at(path, size - 1 - i)
-    }
+    prove every i in 1..size - 1 { not is_straight_at(path.reversed(), i) }
 
     all_corners_are_kept(path)
+
+    // Nothing is dropped in the other direction either.
     all_corners_are_kept(path.reversed())
   }
 }
@@ -41,26 +37,11 @@ spec fn is_straight_at(path: [Point], at: Int) -> Bool {
   0 < at < path.size - 1 and in_line(path[at - 1], path[at], path[at + 1])
 }
 
-proof fn short_corners(path: [Point]) {
-  require path.size <= 2
-  claim corners_of(path) == if path.size == 2 and path[0] == path[1] { path[..1] } else { path }
-}
-
 proof fn all_corners_are_kept(path: [Point]) {
   require path.size >= 3, every i in 1..path.size - 1 { not is_straight_at(path, i) }
   claim corners_of(path) == path
 
-  size = path.size
-  prove not is_straight_at(path, size - 2)
-  if size == 3 {
-    short_corners(path[..2])
-  } else {
-    prove every i in 1..size - 2 { not is_straight_at(path[..size - 1], i) } by {
-      prove not is_straight_at(path, i)
-    }
-
-    all_corners_are_kept(path[..size - 1])
-  }
+  if path.size > 3 { all_corners_are_kept(path[..path.size - 1]) }
 }
 
 proof fn the_first_vertex_is_kept(path: [Point]) {
@@ -78,22 +59,15 @@ spec fn preceded(vertex: Point, corners: [Point]) -> [Point] {
 proof fn corners_after(vertex: Point, path: [Point]) {
   claim corners_of([vertex] + path) == preceded(vertex, corners_of(path))
 
+  // Both paths are read backward, which puts the new vertex at the end.
   reversing_keeps_the_corners(path)
   reversing_keeps_the_corners([vertex] + path)
-  prove ([vertex] + path).reversed() == path.reversed() + [vertex]
   prove corners_of(path.reversed() + [vertex]) == extended(corners_of(path.reversed()), vertex)
-  reversed_twice(corners_of([vertex] + path))
   preceding_mirrors_extending(vertex, corners_of(path))
 }
 
 proof fn preceding_mirrors_extending(vertex: Point, corners: [Point]) {
   claim extended(corners.reversed(), vertex).reversed() == preceded(vertex, corners)
-
-  if corners.size >= 2 { in_line_both_ways(vertex, corners[0], corners[1]) }
-}
-
-proof fn in_line_both_ways(a: Point, b: Point, c: Point) {
-  claim in_line(a, b, c) == in_line(c, b, a)
 }
 
 pub proof fn advancing_keeps_the_corners(ring: [Point]) {
@@ -105,7 +79,6 @@ pub proof fn advancing_keeps_the_corners(ring: [Point]) {
     // Both rings go along this path, and they differ in which end the last edge is joined to.
     path = advanced(ring)
     the_first_vertex_is_kept(path)
-    prove ring + [ring[0]] == [ring[0]] + path
     corners_after(ring[0], path)
     prove corners_of(path + [path[0]]) == extended(corners_of(path), path[0])
     closing_at_either_end(corners_of(path))
@@ -123,13 +96,7 @@ proof fn closing_at_either_end(path: [Point]) {
   (first, last) = (path[0], path[size - 1])
   if size >= 2 and first != last {
     (second, before_last) = (path[1], path[size - 2])
-    if in_line(last, first, second) { same_direction(before_last, last, first, second) }
-    if in_line(before_last, last, first) {
-      in_line_both_ways(before_last, last, first)
-      same_direction(second, first, last, before_last)
-      in_line_both_ways(second, first, last)
-      in_line_both_ways(second, first, before_last)
-    }
+    if in_line(before_last, last, first) { same_direction(second, first, last, before_last) }
   }
 }
 
@@ -141,9 +108,7 @@ pub proof fn reversing_a_ring_keeps_the_corners(ring: [Point]) {
 
   if ring.size > 0 {
     path = ring + [ring[0]]
-    prove advanced(ring).reversed() + [ring[0]] == path.reversed()
     reversing_keeps_the_corners(path)
-    the_first_vertex_is_kept(path)
     opening_backward(corners_of(path))
   }
 }
@@ -152,8 +117,6 @@ proof fn opening_backward(path: [Point]) {
   require path.size > 0, path[0] == path[path.size - 1]
   claim opened(path.reversed()) == opened(path).reversed()
     or opened(path.reversed()) == advanced(opened(path)).reversed()
-
-  if path.size > 2 { in_line_both_ways(path[path.size - 2], path[0], path[1]) }
 }
 
 pub spec fn has_no_repeats(path: [Point]) -> Bool {
