@@ -23,7 +23,10 @@
 - A polyline may cross and retrace itself.
 - A ring may retrace an edge that has its inside on both sides, as a cut to a hole does. That edge
   isn't part of the boundary of a shell. In a hole it's refused, since it borders no area.
+- If several pieces are at fault, the refusal names the first. Polylines come before polygons, and a
+  polygon's shell, then each hole, comes before how the holes are placed.
 - Holes that touch may split a polygon's interior into pieces.
 - An example comes from the largest kind of piece in its meeting, so a meeting in lines has one on a
   line and not at a stray point.
-- The example for the two exteriors is one step left of the leftmost vertex, or (0, 0) if there's none.
+- The example for the two exteriors is one step left of the leftmost vertex, or (0, 0) if there's
+  none.

@@ -84,22 +84,37 @@ Every call reads all of both shapes, so to search many shapes, first narrow them
 These are proved, for every call that returns:
 
 - Swapping the shapes transposes the table, examples included, and turns each relation into its
-  converse.
-- A vertex added along an edge leaves a polyline's or a ring's list of corners as it was. That the
-  answers then stay the same, since shapes are built from those lists, is only tested.
-- A table says `:touches` exactly when it has no meeting of the interiors, and has one of a boundary
-  with the other shape. It never says two of disjoint, touches, crosses, overlaps and contains (or
-  within), and never says that a shape is within another whose exterior it meets.
-- The arithmetic is exact at any size for which side of a line a point is on, where two lines cross,
-  and which of two points comes first.
+  converse. That's because a pair is always swept in one order.
+- Adding a vertex along an edge, reversing a polyline or a ring, or starting a ring at its next
+  vertex gives the very same shape, and so the same tables and examples, or else the very same
+  refusal. This leaves out reversing a ring whose signed area is 0, such as an even figure of eight.
+  That such a ring is refused, and in the same words both ways, is only tested.
+- However a shape is made, it has every point, polyline, shell and hole that it was given, reduced
+  to their corners, and nothing else. A polyline is refused exactly when it has no length.
+- Given a table, each named relation holds exactly when the rule above says, with each shape's
+  dimension read from that table. A table never says two of disjoint, touches, crosses, overlaps and
+  contains (or within), and never says that a shape is within another whose exterior it meets.
+- The arithmetic is exact at any size for which side of a line a point is on, whether it's on an
+  edge, where two lines cross, the point halfway between two, and which of two comes first.
 
-The rest is only tested, including that the sweep fills in the right table and never panics:
+One rule is checked on every call. Two shapes of polygons alone are said to touch exactly when their
+table has a meeting of the boundaries and none of the interiors. If a bug in the sweep broke that,
+`relate` would panic. It's proved that no such pair gets past the check.
 
-- Tables, examples and refusals are compared with a slow, independent model on random shapes on small
-  grids, and with cases worked by hand. Copies stretched over the whole range of `Int` have to agree.
-- Reversing a ring or a polyline, starting a ring elsewhere or reordering the pieces changes nothing.
-- Two polygons touch exactly when their boundaries meet and their interiors don't.
-- test/large.stet relates shapes of 100,000 vertices.
+The rest is only tested. That includes that the sweep fills in the right table, that examples lie in
+their parts, which polygons are refused, and that nothing panics. The tests use cases worked by
+hand, and two slow models that share no geometry with the package. No other GIS tool has been
+compared.
+
+- Tables, relations, examples and refusals are compared with a model for three kinds of random
+  shape: small ones, ones with up to 12 pieces or dozens of holes, and huge ones that miss by one
+  unit, up to the ends of `Int`. What a refusal says has to be true at the point that it names.
+- For small and many-piece shapes, so is every node, edge and face that the sweep finds, with each
+  shape swept as the first.
+- Reordering the pieces changes nothing, and copies stretched over all of `Int` have the same table.
+- At 100,000 vertices, test/large.stet checks the tables of six regular patterns, and one test
+  checks the examples of a ragged pair.
 
 In the source, exact/ has the arithmetic, sweep/ cuts the plane into cells, and topology/ checks
-shapes and fills in the table.
+shapes and fills in the table. The laws above are stated in relate.stet, redrawing_proofs.stet and
+proved.stet.
