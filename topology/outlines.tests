@@ -54,3 +54,30 @@ test "a cut across a hole borders no area" {
   hole = "1 1, 7 1, 7 7, 1 7, 1 4, 3 4, 5 5, 5 3, 3 4, 1 4"
   expect verdict("{square}; {hole}") == "misplaced at (2, 4)"
 }
+
+fn message(rings: Str) -> Text {
+  _ = checked_polygon(polygon(rings), 0) catch problem { return "{problem}" }
+  "accepted"
+}
+
+test "a ring's refusal names what's wrong at its point" {
+  (ring, fault) = each(
+    // This only crosses itself at (92, 56), far from where its inner loop begins.
+    ("0 0, 100 0, 100 53, 20 83, 20 29, 100 59, 100 99, 0 99", "goes twice around an area"),
+    // Two triangles are joined by a bridge.
+    ("0 0, 2 0, 2 2, 8 2, 9 3, 8 3, 8 2, 2 2", "has no width"),
+    // The lobes of this figure of eight touch at (2, 2), and it only crosses itself at (6, 2).
+    ("0 0, 2 2, 4 1, 8 3, 8 5, 0 5, 2 2, 4 3, 8 1, 8 0", "is twisted"),
+  )
+
+  expect message(ring).contains(fault)
+}
+
+test "a hole's refusal names what's wrong, when it's alone and well inside its shell" {
+  rings = each(
+    "{square}; 1 1, 7 1, 7 7, 1 7, 1 4, 3 4, 1 4",
+    "{square}, 0 4, 6 4, 0 4; 2 2, 4 2, 4 6, 2 6",
+  )
+
+  expect message(rings).contains("leaves an edge with no area beside it")
+}
