@@ -4,7 +4,7 @@ import ../relate { ExactPoint, Fraction, Part, Relation }
 import ./judge { expect_right_table, expect_right_verdict }
 import ./notation { Drawing }
 import ./model { Probe, Ratio }
-import ./scribbles { is_accepted, random_pair, random_polygon }
+import ./scribbles { accepted_polygon, is_accepted, random_pair, random_polygon, with_a_detour }
 import ./walker { Figure }
 
 fn ratio_of(fraction: Fraction) -> Ratio? {
@@ -46,6 +46,21 @@ test "a polygon is accepted just when the model finds it valid" (seed: u64) {
     polygon = random_polygon(edit rng, size)
     expect is_accepted(polygon) == model.is_valid(polygon)
     expect_right_verdict(Drawing { polygons: [polygon] })
+  }
+}
+
+test "a polygon with spikes, bridges or cuts has the model's table, or a true refusal" (seed: u64) {
+  var rng = random.new(seed)
+  for size in 4..=8 {
+    var polygon = accepted_polygon(edit rng, size)
+    plain = Drawing { polygons: [polygon] }
+    for _ in 0..6 {
+      changed = with_a_detour(edit rng, polygon, size)
+      expect_right_verdict(Drawing { polygons: [changed] })
+      if is_accepted(changed) { polygon = changed }
+    }
+
+    expect_right_table(Drawing { polygons: [polygon] }, plain)
   }
 }
 

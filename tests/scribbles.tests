@@ -48,6 +48,17 @@ pub fn random_polygon(edit rng: Rng, size: Int) -> Polygon {
   Polygon { shell, holes: List.filled_by(hole_count, _ => random_path(edit rng, size, 3)) }
 }
 
+// One ring goes out along a new edge and comes back along it, perhaps after a loop at the far end.
+// That makes a spike, a bridge or a cut.
+pub fn with_a_detour(edit rng: Rng, take polygon: Polygon, size: Int) -> Polygon {
+  far_end = random_path(edit rng, size, 1)
+  chosen = rng.below(polygon.holes.size + 1)
+  edit ring = if chosen < polygon.holes.size { polygon.holes[chosen] } else { polygon.shell }
+  at = rng.below(ring.size)
+  ring = ring[..at + 1] + far_end + [far_end[0]] + ring[at..]
+  polygon
+}
+
 fn random_path(edit rng: Rng, size: Int, fewest: Int) -> List<Point> {
   spread = 1 + rng.below(6)
   count = fewest + rng.below(spread)

@@ -260,10 +260,10 @@ fn is_tangled_at(ring: [Edge], probe: Probe) -> Bool {
 fn Area.is_misplaced_at(self, probe: Probe) -> Bool {
   around = surroundings(probe, @edges())
   not around.any(near => @fills(near))
-    or around.any(
-      near => @holes.count(hole => winding(hole, near) != 0) > winding(@shell, near).abs()
-    )
+    or around.any(near => @holes_over(near) > winding(@shell, near).abs())
 }
+
+fn Area.holes_over(self, probe: Probe) -> Int { @holes.count(hole => winding(hole, probe) != 0) }
 
 // Whether the test holds anywhere on these edges.
 fn is_anywhere(edges: [Edge], is_flaw: fn(Probe) -> Bool) -> Bool {
@@ -289,13 +289,49 @@ pub fn is_fair(refusal: InvalidShape, drawing: Drawing) -> Bool {
     :ring_without_area(ring) => is_flat(ring_named(ring, drawing))
     :tangled_ring(ring, at) => {
       edges = ring_named(ring, drawing)
-      edges.any(edge => edge.has(probe_at(at))) and is_tangled_at(edges, probe_at(at))
+      probe = probe_at(at)
+      edges.any(edge => edge.has(probe))
+        and is_tangled_at(edges, probe)
+        and names_a_true_fault(refusal, ring_faults(edges, probe))
     }
     :misplaced_hole(polygon, at) => {
       area = Area(drawing.polygons[polygon])
-      area.edges().any(edge => edge.has(probe_at(at))) and area.is_misplaced_at(probe_at(at))
+      probe = probe_at(at)
+      area.edges().any(edge => edge.has(probe))
+        and area.is_misplaced_at(probe)
+        and names_a_true_fault(refusal, area.hole_faults(probe))
     }
   }
+}
+
+// Something that a message may say of a point, and whether it's so.
+data Fault { words: Text, is_true: Bool }
+
+fn names_a_true_fault(refusal: InvalidShape, faults: [Fault]) -> Bool {
+  faults.any(fault => fault.is_true and "{refusal}".contains(fault.words))
+}
+
+fn ring_faults(ring: [Edge], probe: Probe) -> List<Fault> {
+  windings = surroundings(probe, ring).map(near => winding(ring, near))
+  runs_both_ways = windings.any(turns => turns > 0) and windings.any(turns => turns < 0)
+  [
+    Fault { words: "crosses itself", is_true: runs_both_ways },
+    Fault { words: "has a spike", is_true: windings.all(turns => turns == 0) },
+  ]
+}
+
+fn Area.hole_faults(self, probe: Probe) -> List<Fault> {
+  around = surroundings(probe, @edges())
+  leaves = around.any(near => @holes_over(near) > 0 and winding(@shell, near) == 0)
+  rings = [@shell] + @holes
+  [
+    Fault { words: "leaves the shell", is_true: leaves },
+    Fault { words: "overlaps another hole", is_true: around.any(near => @holes_over(near) > 1) },
+    Fault {
+      words: "runs along one of them",
+      is_true: rings.count(ring => ring.any(edge => edge.has(probe))) > 1,
+    },
+  ]
 }
 
 fn ring_named(ring: Ring, drawing: Drawing) -> List<Edge> {
