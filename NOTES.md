@@ -1,6 +1,10 @@
 # Notes
 
 ## Open questions about the spec
+- **Should a polygon be refused for an edge that has none of its area beside it?** We refuse it, as
+  the OGC standard does, though its inside is clear. That covers two holes side by side, a hole
+  that's flush with the shell, a cut through a hole, a spike and a bridge. We could instead ignore
+  such an edge, which might suit layout tools, but would silently drop something that was drawn.
 - **May one shape mix points, polylines and polygons?** SPEC.md says "points, polylines or
   polygons". We allow any mix, and the parts may overlap. The shape is their union.
 - **What is the boundary of several polylines?** We follow the OGC standard: it's the points where
@@ -13,7 +17,8 @@
 3. Swapping the shapes transposes the table exactly.
 4. Adding a vertex along a straight edge, or reversing a ring, never changes an answer.
 5. Two polygons are said to touch only when their boundaries meet and their interiors don't.
-6. A polygon with no clear inside is refused, and every other polygon is accepted.
+6. A polygon is accepted exactly when each ring goes once around its area, all in one direction, the
+   holes only take away area that's there, and every edge has some of the polygon beside it.
 
 ## Other rules
 - A shape may be empty. It's disjoint from every shape, equals only an empty one, and is never
@@ -21,8 +26,8 @@
 - A shape that mixes kinds has the dimension of its largest kind, for `crosses` and `overlaps`.
 - A vertex that repeats the one before it is ignored.
 - A polyline may cross and retrace itself.
-- A ring may retrace an edge that has its inside on both sides, as a cut to a hole does. That edge
-  isn't part of the boundary of a shell. In a hole it's refused, since it borders no area.
+- A ring may cross itself if it keeps rule 6, as it does where two of a shell's cuts cross.
+- A refusal's point is on a ring, beside the fault. It needn't be a vertex or a crossing.
 - If several pieces are at fault, the refusal names the first. Polylines come before polygons, and a
   polygon's shell, then each hole, comes before how the holes are placed.
 - Holes that touch may split a polygon's interior into pieces.

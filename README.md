@@ -30,19 +30,24 @@ demo/main.stet is a longer example: `stet build demo/main.stet -o tmp/demo && tm
 |-|-|-|
 | `Shape.point(point)` | The point | None |
 | `Shape.polyline(vertices)` | All but its boundary | Its two ends, unless they're the same point |
-| `Shape.polygon(shell, holes: […])` | What's inside the shell and outside the holes | Its rings |
+| `Shape.polygon(shell, holes: […])` | What's inside the shell and outside the holes | Its rings, apart from cuts |
 
 `Shape(points: […], polylines: […], polygons: [Polygon { shell, holes }, …])` makes the union of any
 number of these, and each list is optional. They may overlap, and a border between two of the
 polygons is interior. The boundary of several polylines is where an odd number of their ends meet.
 Polygons hide the lines under them, and lines hide the points.
 
-A ring may run either way, and needn't repeat its first vertex. Rings may touch at points. Making a
-shape fails with an `InvalidShape`, which prints what's wrong and where, for:
+A ring may run either way, and needn't repeat its first vertex. Rings may touch at points. A shell
+may have a cut: an edge that it retraces, with its inside on both sides. Making a shape fails with
+an `InvalidShape`, which prints what's wrong and where, for:
 
 - a polyline with no length, or a ring with no area
-- a ring that crosses itself, goes around twice or has an outward spike of no width
-- a hole that leaves its shell, overlaps another hole, or shares a stretch of edge with either
+- a ring that's twisted like a bow tie, so that it goes around two areas in opposite directions
+- a ring that goes twice around an area, as a five-pointed star does around its middle
+- a ring that has no width somewhere, as on an outward spike or a bridge between two areas
+- a hole that goes outside its shell, or overlaps another hole
+- a hole that leaves an edge with none of the polygon beside it, because it runs along the shell's
+  boundary or another hole, or has a cut through it
 
 ## Tables
 

@@ -13,6 +13,6 @@ test "the demo describes its map" {
     "  shares a fence with the park",
     "flood     212101212 [intersects, overlaps]",
     "  reaches the park's edge at (87/10, 10)",
-    "A bow tie is refused: the shell of polygon 0 crosses itself or has a spike at (3/2, 3/2)",
+    "A bow tie is refused: the shell of polygon 0 is twisted, goes twice around an area or has no width at (3/2, 3/2)",
   ]
 }

@@ -315,22 +315,20 @@ fn ring_faults(ring: [Edge], probe: Probe) -> List<Fault> {
   windings = surroundings(probe, ring).map(near => winding(ring, near))
   runs_both_ways = windings.any(turns => turns > 0) and windings.any(turns => turns < 0)
   [
-    Fault { words: "crosses itself", is_true: runs_both_ways },
-    Fault { words: "has a spike", is_true: windings.all(turns => turns == 0) },
+    Fault { words: "is twisted", is_true: runs_both_ways },
+    Fault { words: "goes twice around an area", is_true: windings.any(turns => turns.abs() > 1) },
+    Fault { words: "has no width", is_true: windings.all(turns => turns == 0) },
   ]
 }
 
 fn Area.hole_faults(self, probe: Probe) -> List<Fault> {
   around = surroundings(probe, @edges())
-  leaves = around.any(near => @holes_over(near) > 0 and winding(@shell, near) == 0)
-  rings = [@shell] + @holes
+  is_outside = around.any(near => @holes_over(near) > 0 and winding(@shell, near) == 0)
+  is_bare = not around.any(near => @fills(near))
   [
-    Fault { words: "leaves the shell", is_true: leaves },
+    Fault { words: "goes outside the shell", is_true: is_outside },
     Fault { words: "overlaps another hole", is_true: around.any(near => @holes_over(near) > 1) },
-    Fault {
-      words: "runs along one of them",
-      is_true: rings.count(ring => ring.any(edge => edge.has(probe))) > 1,
-    },
+    Fault { words: "leaves an edge with no area beside it", is_true: is_bare },
   ]
 }
 

@@ -39,8 +39,9 @@ pub InvalidShape is Shown {
     match self {
       :polyline_without_length(polyline) => "polyline {polyline} needs two different points"
       :ring_without_area(ring) => "{ring} encloses no area"
-      :tangled_ring(ring, at) => "{ring} crosses itself or has a spike at {at}"
-      :misplaced_hole(polygon, at) => "a hole of polygon {polygon} leaves the shell, overlaps another hole or runs along one of them, at {at}"
+      :tangled_ring(ring, at) =>
+        "{ring} is twisted, goes twice around an area or has no width at {at}"
+      :misplaced_hole(polygon, at) => "a hole of polygon {polygon} goes outside the shell, overlaps another hole or leaves an edge with no area beside it, at {at}"
     }
   }
 }

@@ -27,7 +27,7 @@ test "a ring needs an area" {
 }
 
 test "a ring may not cross itself, go around twice or have a spike" {
-  tangled = "the shell of polygon 0 crosses itself or has a spike at"
+  tangled = "the shell of polygon 0 is twisted, goes twice around an area or has no width at"
   expect verdict("0 0, 3 3, 3 0, 0 3") == "{tangled} (3/2, 3/2)"
   expect verdict("0 0, 2 2, 4 5, 4 0, 2 2, 0 5") == "{tangled} (2, 2)"
   expect verdict("{square}, {square}") == "{tangled} (4, 0)"
@@ -35,7 +35,7 @@ test "a ring may not cross itself, go around twice or have a spike" {
 }
 
 test "a twisted hole can't add area outside the shell" {
-  expect verdict("{square}; 6 2, 9 5, 9 3, 6 6").starts_with("hole 0 of polygon 0 crosses itself")
+  expect verdict("{square}; 6 2, 9 5, 9 3, 6 6").starts_with("hole 0 of polygon 0 is twisted")
 }
 
 test "a hole needs the polygon's area all along it" {
