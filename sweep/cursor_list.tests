@@ -30,3 +30,46 @@ test "it behaves like a plain list" (splices: Splices) {
 
   expect list.before() is none and list.after() is none
 }
+
+type Pattern = at_the_start | at_the_end | at_both_ends | in_the_middle | all_over
+
+const cube_root = 120
+const long = cube_root * cube_root * cube_root
+
+fn item_at(step: Int, pattern: Pattern) -> Int {
+  side = 1 - step % 2 * 2
+  match pattern {
+    :at_the_start => -step
+    :at_the_end => step
+    :at_both_ends => side * step
+    :in_the_middle => side * (long - step)
+    :all_over => step * 7919 % long
+  }
+}
+
+// An edit may move all of a block's items, and all the blocks too if it adds or removes one.
+test "wherever a list of n items is edited, it moves about ∛n things each time" {
+  set_time_limit(120s)
+  pattern = each(Pattern.all)
+  var list = CursorList<Int>.new(), moves = 0
+  for is_filling in [true, false] {
+    for step in 0..long {
+      item = item_at(step, pattern)
+      list.seek(other => other < item)
+      blocks = list.blocks.size
+      if is_filling {
+        moves += list.blocks[list.block].size
+        list.insert(item)
+      } else {
+        expect list.after() == item
+        moves += list.blocks[list.place_after().0].size
+        list.remove_after()
+      }
+
+      if list.blocks.size != blocks { moves += blocks }
+    }
+  }
+
+  expect list.before() is none and list.after() is none
+  expect moves / (2 * long) <= 4 * cube_root
+}
