@@ -79,10 +79,14 @@ returns a `Point` if it's on the grid.
 
 ## Speed
 
-One sweep over both shapes takes O((n + k) log n) time, for n vertices and k crossings. Two
-quadrilaterals take about 12 µs. Two polygons of a million vertices each take 1 to 3 s to make, 0.4
-to 1.3 s to relate, and under 400 MB. A million crossings take 1 s, or 5 s with 60-bit coordinates.
-Every call reads all of both shapes, so to search many shapes, first narrow them by bounding box.
+One sweep over both shapes makes O((n + k) log n) comparisons, for n vertices and k crossings,
+including those of a shape with itself. Keeping its edges in order also moves O(∛n) of them at each
+step, which only shows once there are millions.
+
+Two quadrilaterals take about 12 µs. Two polygons of a million vertices each take 1 to 5 s to make
+and 0.5 to 2.5 s to relate, or about 9 s and 13 s if they're all long, ragged teeth, and up to about
+500 MB. A million crossings take 1 to 2 s, or 5 to 12 s with 60-bit coordinates. Every call reads
+all of both shapes, so to search many shapes, first narrow them by bounding box.
 
 ## What's proved, and what's tested
 

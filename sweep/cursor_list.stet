@@ -1,7 +1,8 @@
 // An ordered list that's edited at a cursor. It's kept in short blocks, so that an edit in the
 // middle of a million items only moves a few of them.
 
-const max_block_size = 64
+// A block that's no longer than this is never split.
+const short_block_size = 64
 
 // No block is empty, unless it's the only one. The cursor is just before `blocks[block][index]`,
 // and it's only at the start of a block if that's the start of the list.
@@ -26,7 +27,7 @@ pub fn CursorList.after(self) -> T? {
 pub fn CursorList.insert(edit self, item: T) {
   @blocks[@block].insert(@index, item)
   @index += 1
-  if @blocks[@block].size > max_block_size { @split_block() }
+  if @is_block_too_long() { @split_block() }
 }
 
 // Removes the item just after the cursor, which has to exist.
@@ -40,8 +41,15 @@ fn CursorList.place_after(self) -> (Int, Int) {
   if @index < @blocks[@block].size { (@block, @index) } else { (@block + 1, 0) }
 }
 
+// Adding or removing a block moves all the later ones, so blocks of a fixed size would make a long
+// list quadratic. These grow with their number, so an edit to n items takes O(∛n) time on average.
+fn CursorList.is_block_too_long(self) -> Bool {
+  size = @blocks[@block].size
+  size > short_block_size and size > @blocks.size.isqrt()
+}
+
 fn CursorList.split_block(edit self) {
-  half = max_block_size / 2
+  half = @blocks[@block].size / 2
   upper = @blocks[@block].split_off(half)
   @blocks.insert(@block + 1, upper)
   if @index > half {
