@@ -99,7 +99,8 @@ These are proved, for every call that returns:
   refusal. This leaves out reversing a ring whose signed area is 0, such as an even figure of eight.
   That such a ring is refused, and in the same words both ways, is only tested.
 - However a shape is made, it has every point, polyline, shell and hole that it was given, reduced
-  to their corners, and nothing else. A polyline is refused exactly when it has no length.
+  to their corners, and nothing else. A polyline is refused exactly when it has no length, and
+  `Shape.polygon` refuses just what `Shape(polygons: […])` does, in the same words.
 - Given a table, each named relation holds exactly when the rule above says, with each shape's
   dimension read from that table. A table never says two of disjoint, touches, crosses, overlaps and
   contains (or within), and never says that a shape is within another whose exterior it meets.

@@ -96,15 +96,20 @@ pub fn Shape.point(point: Point) -> Shape {
 
 pub fn Shape.polyline(take vertices: List<Point>) -> Shape fails InvalidShape {
   claim if succeeds { result.is_made_of([], [old vertices], []) }
+  claim fails == every vertex in old vertices { vertex == (old vertices)[0] }
+  claim if fails refusal { refusal == :polyline_without_length(0) }
 
   Shape(polylines: [vertices])
 }
 
 pub fn Shape.polygon(take shell: List<Point>, take holes: List<List<Point>> = []) -> Shape
     fails InvalidShape {
+  spec polygons = [Polygon { shell: old shell, holes: old holes }]
   claim if succeeds {
-    result.is_made_of([], [], [Polygon { shell: old shell, holes: old holes }])
+    result.is_made_of([], [], polygons) and polygons_refusal(polygons, 0) is none
   }
+
+  claim if fails refusal { polygons_refusal(polygons, 0) == refusal }
 
   Shape(polygons: [Polygon { shell, holes }])
 }
