@@ -101,6 +101,7 @@ These are proved, for every call that returns:
 - However a shape is made, it has every point, polyline, shell and hole that it was given, reduced
   to their corners, and nothing else. A polyline is refused exactly when it has no length, and
   `Shape.polygon` refuses just what `Shape(polygons: […])` does, in the same words.
+- A polyline's corners trace just the points of the grid that it did. So do a ring's, if it has any.
 - Given a table, each named relation holds exactly when the rule above says, with each shape's
   dimension read from that table. A table never says two of disjoint, touches, crosses, overlaps and
   contains (or within), and never says that a shape is within another whose exterior it meets.
@@ -126,5 +127,5 @@ compared.
   checks the examples of a ragged pair.
 
 In the source, exact/ has the arithmetic, sweep/ cuts the plane into cells, and topology/ checks
-shapes and fills in the table. The laws above are stated in relate.stet, redrawing_proofs.stet and
-proved.stet.
+shapes and fills in the table. The laws above are stated in relate.stet, redrawing_proofs.stet,
+proved.stet and topology/corner_proofs.stet.
