@@ -134,3 +134,12 @@ test "examples grow with their shapes, up to the ends of the Ints" (seed: u64) {
     }
   }
 }
+
+// The proofs leave these rings out. A path and its mirror image go around equal and opposite areas.
+test "a ring with a signed area of 0 is refused, in the same words both ways" (half: List<Point>) {
+  ring = half + half.map(point => Point(-1 - point.x, point.y))
+  shell: List<Point> = [Point(0, 0), Point(9, 0), Point(0, 9)]
+  drawing = Drawing { polygons: [each(Polygon { shell: ring }, Polygon { shell, holes: [ring] })] }
+  expect refusal(drawing) is not none
+  expect refusal(redrawn(drawing, (path, _) => path.reversed())) == refusal(drawing)
+}
