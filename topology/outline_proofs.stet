@@ -57,6 +57,7 @@ pub proof fn a_redrawn_polygon_keeps_its_outline(polygon: Polygon, redrawn: Poly
   prove every i in 0..polygon.holes.size {
     is_permutation(ring_outline(polygon.holes[i], true), ring_outline(redrawn.holes[i], true))
   } by {
+    // The lemma is the shell's, with the other side filled.
     a_redrawn_ring_keeps_its_outline(polygon.holes[i], redrawn.holes[i], true)
   }
 

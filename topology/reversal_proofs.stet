@@ -24,8 +24,6 @@ pub proof fn reversing_keeps_the_corners(path: [Point]) {
       prove range_list(1, size - 1)[i - 1] == i
     }
 
-    prove every i in 1..size - 1 { not is_straight_at(path.reversed(), i) }
-
     all_corners_are_kept(path)
 
     // Nothing is dropped in the other direction either.
@@ -62,7 +60,6 @@ proof fn corners_after(vertex: Point, path: [Point]) {
   // Both paths are read backward, which puts the new vertex at the end.
   reversing_keeps_the_corners(path)
   reversing_keeps_the_corners([vertex] + path)
-  prove corners_of(path.reversed() + [vertex]) == extended(corners_of(path.reversed()), vertex)
   preceding_mirrors_extending(vertex, corners_of(path))
 }
 
