@@ -112,19 +112,22 @@ One rule is checked on every call. Two shapes of polygons alone are said to touc
 table has a meeting of the boundaries and none of the interiors. If a bug in the sweep broke that,
 `relate` would panic. It's proved that no such pair gets past the check.
 
-The rest is only tested. That includes that the sweep fills in the right table, that examples lie in
-their parts, which polygons are refused, and that nothing panics. The tests use cases worked by
-hand, and two slow models that share no geometry with the package. No other GIS tool has been
-compared.
+The rest is only tested. That includes that the sweep fills in the right table, that `dimension` and
+the printed form read the right cell of it, that examples lie in their parts, which polygons are
+refused, and that nothing panics. The tests use cases worked by hand, and two slow models that share
+no geometry with the package. No other GIS tool has been compared.
 
 - Tables, relations, examples and refusals are compared with a model for three kinds of random
   shape: small ones, ones with up to 12 pieces or dozens of holes, and huge ones that miss by one
-  unit, up to the ends of `Int`. What a refusal says has to be true at the point that it names.
+  unit, up to the ends of `Int`. Some have spikes, bridges and cuts. A refusal's message has to name
+  a fault that the model finds at its point.
 - For small and many-piece shapes, so is every node, edge and face that the sweep finds, with each
   shape swept as the first.
 - Reordering the pieces changes nothing, and copies stretched over all of `Int` have the same table.
 - At 100,000 vertices, test/large.stet checks the tables of six regular patterns, and one test
   checks the examples of a ragged pair.
+- The work of keeping 1.7 million edges in order is counted. slow/mirrored.stet, which is run by
+  hand, times shapes of four million lines.
 
 In the source, exact/ has the arithmetic, sweep/ cuts the plane into cells, and topology/ checks
 shapes and fills in the table. The laws above are stated in relate.stet, redrawing_proofs.stet,
