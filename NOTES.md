@@ -1,26 +1,26 @@
 # Notes
 
 ## Open questions about the spec
-- **Should a polygon be refused for an edge that has none of its area beside it?** We refuse it, as
-  the OGC standard does, though its inside is clear. That covers two holes side by side, a hole
-  that's flush with the shell, a cut through a hole, a spike and a bridge. We could instead ignore
-  such an edge, which might suit layout tools, but would silently drop something that was drawn.
-- **May one shape mix points, polylines and polygons?** SPEC.md says "points, polylines or
-  polygons". We allow any mix, and the parts may overlap. The shape is their union.
-- **What is the boundary of several polylines?** We follow the OGC standard: it's the points where
-  an odd number of their ends meet.
-- **Is an example point an "answer" that must never change?** We take it to be one.
+None.
 
 ## Rules that must always hold
 1. The table is exact, however large the coordinates are and however near the miss.
 2. Every example point really lies in both of the parts that it's an example of.
 3. Swapping the shapes transposes the table exactly.
-4. Adding a vertex along a straight edge, or reversing a ring, never changes an answer.
+4. Adding a vertex along a straight edge, or reversing a ring, never changes an answer. An example
+   point is an answer.
 5. Two polygons are said to touch only when their boundaries meet and their interiors don't.
 6. A polygon is accepted exactly when each ring goes once around its area, all in one direction, the
    holes only take away area that's there, and every edge has some of the polygon beside it.
+7. After any additions, replacements and removals, a layer's answer is exactly what comparing its
+   present members one pair at a time would give, however large the coordinates or near the miss.
+8. A number stays with its member until that's removed, and its layer never gives it out again.
 
 ## Other rules
+- A polygon is refused for an edge with none of its area beside it. That covers two holes side by
+  side, a hole that's flush with the shell, a cut through a hole, a spike and a bridge.
+- A shape may mix points, polylines and polygons, which may overlap. It's their union.
+- The boundary of polylines is where an odd number of their ends meet.
 - A shape may be empty. It's disjoint from every shape, equals only an empty one, and is never
   within or covered by anything.
 - A shape that mixes kinds has the dimension of its largest kind, for `crosses` and `overlaps`.
@@ -35,3 +35,5 @@
   line and not at a stray point.
 - The example for the two exteriors is one step left of the leftmost vertex, or (0, 0) if there's
   none.
+- A copy of a layer is a layer of its own. It keeps the members and the numbers used so far, and the
+  two then give out numbers separately.
