@@ -3,7 +3,7 @@ import ../sweep/examples { example_in, example_outside }
 import ../sweep/marks { Mark, compare_marks, is_all_area }
 import ../sweep/sweep { Place, visit_cells }
 import ../exact/spot { Spot }
-import ./tables { Dimension, Meeting, Table, table_of, with_itself }
+import ./tables { Contact, Dimension, Meeting, Part, Table, contact_of, table_of, with_itself }
 
 // A cell that shows that two parts meet.
 data Witness { place: Place, node: Spot }
@@ -70,4 +70,21 @@ fn swept_table(first: [Mark], second: [Mark]) -> Table {
 // Whether the shapes only meet where the boundary of one is in the interior of the other.
 fn touches_inside(found: Table) -> Bool {
   found.holds(:touches) and not found.meets(:boundary, :boundary)
+}
+
+// Sweeps as `survey` does, and checks the same rule, but spends no time on examples.
+pub fn swept_contact(first: [Mark], second: [Mark]) -> Contact {
+  var dimensions: [[Dimension; 3]; 3] = [[:nothing; 3]; 3]
+  visit_cells(first, second, (_, cell) => {
+    edit known = dimensions[Int(cell.covers[0].part())][Int(cell.covers[1].part())]
+    if dimension_of(cell.place).exceeds(known) { known = dimension_of(cell.place) }
+  })
+
+  found = contact_of((row, column) => dimensions[Int(row)][Int(column)])
+  boundaries_meet = dimensions[Int(Part.boundary)][Int(Part.boundary)] != :nothing
+  if found.holds(:touches) and not boundaries_meet and is_all_area(first) and is_all_area(second) {
+    panic("polygons only touch where their boundaries meet")
+  }
+
+  found
 }

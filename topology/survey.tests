@@ -39,3 +39,13 @@ test "a point or a line may touch a polygon without their boundaries meeting" {
     expect found.holds(:touches) and not found.meets(:boundary, :boundary)
   }
 }
+
+test "a sweep without examples finds the contact that the table shows" (seed: u64) {
+  var rng = random.new(seed)
+  for _ in 0..20 {
+    (first, second) = random_pair(edit rng)
+    found = survey(first.marks(), second.marks())
+    expect swept_contact(first.marks(), second.marks())
+      == contact_of((row, column) => found.dimension(row, column))
+  }
+}

@@ -102,55 +102,63 @@ pub table Relation | converse: Relation {
 }
 
 pub fn Table.holds(self, relation: Relation) -> Bool {
-  match relation {
-    :equals => not @first_sticks_out() and not @second_sticks_out()
-    :disjoint => not @shapes_meet()
-    :intersects => @shapes_meet()
-    :touches => @shapes_meet() and not @meets(:interior, :interior)
-    :crosses => @crosses()
-    :overlaps => @overlaps()
-    :contains => @meets(:interior, :interior) and not @second_sticks_out()
-    :within => @meets(:interior, :interior) and not @first_sticks_out()
-    :covers => @shapes_meet() and not @second_sticks_out()
-    :covered_by => @shapes_meet() and not @first_sticks_out()
-  }
+  contact_of((first, second) => @dimension(first, second)).holds(relation)
 }
 
 // Returns every relation that holds.
 pub fn Table.relations(self) -> List<Relation> { Relation.all.filter(relation => @holds(relation)) }
 
-fn Table.shapes_meet(self) -> Bool {
-  @meets(:interior, :interior)
-    or @meets(:interior, :boundary)
-    or @meets(:boundary, :interior)
-    or @meets(:boundary, :boundary)
+// All that the relations ask of a table. Unlike the table, it can often be found without reading
+// the whole of both shapes.
+pub data Contact {
+  shapes_meet: Bool,
+  common: Dimension,  // What the two interiors meet in.
+  first: Party,
+  second: Party,
 }
 
-fn Table.first_sticks_out(self) -> Bool {
-  @meets(:interior, :exterior) or @meets(:boundary, :exterior)
-}
+// A shape's own dimension, and whether any of it is outside the other shape.
+pub data Party { dimension: Dimension, sticks_out: Bool }
 
-fn Table.second_sticks_out(self) -> Bool {
-  @meets(:exterior, :interior) or @meets(:exterior, :boundary)
-}
-
-fn Table.crosses(self) -> Bool {
-  (first, second) = @shape_dimensions()
-  @is_partly_shared() and larger(first, second).exceeds(@dimension(:interior, :interior))
-}
-
-fn Table.overlaps(self) -> Bool {
-  common = @dimension(:interior, :interior)
-  @is_partly_shared() and @shape_dimensions() == (common, common)
-}
-
-fn Table.is_partly_shared(self) -> Bool {
-  @meets(:interior, :interior) and @first_sticks_out() and @second_sticks_out()
+pub inline fn contact_of(dimension: fn(Part, Part) -> Dimension) -> Contact {
+  Contact {
+    shapes_meet: dimension(:interior, :interior) != :nothing
+      or dimension(:interior, :boundary) != :nothing
+      or dimension(:boundary, :interior) != :nothing
+      or dimension(:boundary, :boundary) != :nothing,
+    common: dimension(:interior, :interior),
+    first: party_of(dimension),
+    second: party_of((ours, theirs) => dimension(theirs, ours)),
+  }
 }
 
 // The other shape's three parts share out a shape's interior, so the largest share is of its kind.
-fn Table.shape_dimensions(self) -> (Dimension, Dimension) {
-  (largest(part => @dimension(:interior, part)), largest(part => @dimension(part, :interior)))
+inline fn party_of(dimension: fn(Part, Part) -> Dimension) -> Party {
+  Party {
+    dimension: largest(part => dimension(:interior, part)),
+    sticks_out: dimension(:interior, :exterior) != :nothing
+      or dimension(:boundary, :exterior) != :nothing,
+  }
+}
+
+pub fn Contact.holds(self, relation: Relation) -> Bool {
+  match relation {
+    :equals => not @first.sticks_out and not @second.sticks_out
+    :disjoint => not @shapes_meet
+    :intersects => @shapes_meet
+    :touches => @shapes_meet and @common == :nothing
+    :crosses => @is_partly_shared() and larger(@first.dimension, @second.dimension).exceeds(@common)
+    :overlaps =>
+      @is_partly_shared() and @first.dimension == @common and @second.dimension == @common
+    :contains => @common != :nothing and not @second.sticks_out
+    :within => @common != :nothing and not @first.sticks_out
+    :covers => @shapes_meet and not @second.sticks_out
+    :covered_by => @shapes_meet and not @first.sticks_out
+  }
+}
+
+fn Contact.is_partly_shared(self) -> Bool {
+  @common != :nothing and @first.sticks_out and @second.sticks_out
 }
 
 inline fn largest(share: fn(Part) -> Dimension) -> Dimension {
