@@ -5,6 +5,7 @@ pub module
 
 import ./exact/fraction
 import ./exact/grid
+import ./search/layers
 import ./sweep/marks { Mark, is_in_order, marks_of_point, point_mark, sort_marks }
 import ./topology/outlines {
   are_redrawn_polygons, are_redrawn_polylines, checked_polygon, checked_polyline, polygon_outline,
@@ -30,6 +31,9 @@ pub type Dimension = tables.Dimension
 pub type Relation = tables.Relation
 pub type ExactPoint = fraction.ExactPoint
 pub type Fraction = fraction.Fraction
+
+// Many shapes, to search among.
+pub type Layer = layers.Layer
 
 // Points, polylines and polygons that have been checked and sorted. Make one once, and compare it
 // as often as you like.

@@ -1,0 +1,85 @@
+// A numbered collection of shapes, and the three questions that it answers.
+import ../relate { Shape }
+import ../topology/tables { Relation }
+
+pub type Layer { members: Map<Int, Shape> = Map(), next_number: Int = 0 }
+
+// The members are numbered from 0, in the order of the list.
+pub fn Layer.new(take shapes: List<Shape> = []) -> Layer {
+  var layer = Layer {}
+  for shape in take shapes { _ = layer.add(shape) }
+  layer
+}
+
+// Returns how many members there are now.
+pub fn Layer.size(self) -> Size { @members.size }
+
+// Returns none if no member has this number.
+pub fn Layer.get(self, number: Int) -> read Shape? { @members.get(number) }
+
+// Returns the new member's number, which is the next that this layer has never used.
+pub fn Layer.add(edit self, take shape: Shape) -> Int {
+  number = @next_number
+  @next_number += 1
+  @members.put(number, shape)
+  number
+}
+
+// Returns the shape that was replaced. If no member has this number, it returns none and changes
+// nothing.
+pub fn Layer.replace(edit self, number: Int, take shape: Shape) -> Shape? {
+  if not @members.has(number) { return none }
+  @members.put(number, shape)
+}
+
+// Returns the shape that was removed, or none if no member has this number.
+pub fn Layer.remove(edit self, number: Int) -> Shape? { @members.swap_remove(number) }
+
+// Returns the numbers of the members that have the relation to the shape, in ascending order. So
+// `:within` finds the members that lie within it.
+pub fn Layer.search(self, relation: Relation, shape: Shape) -> List<Int> {
+  @matches(relation, shape, _ => true)
+}
+
+// Returns each pair of numbers where this layer's member has the relation to the other's, in order.
+pub fn Layer.join(self, relation: Relation, other: Layer) -> List<(Int, Int)> {
+  // Only the smaller layer is gone through, member by member.
+  if @size() <= other.size() { return @pairs_with(other, relation, (_, _) => true) }
+  swapped = other.pairs_with(self, relation.converse, (_, _) => true)
+  swapped.map(((theirs, ours)) => (ours, theirs)).sorted()
+}
+
+// Returns each pair of different members that has the relation, in order. If the relation is the
+// same both ways, a pair is given once, with its lower number first.
+pub fn Layer.pairs(self, relation: Relation) -> List<(Int, Int)> {
+  is_mutual = relation.converse == relation
+  @pairs_with(
+    self,
+    relation,
+    (first, second) => first < second or (first > second and not is_mutual),
+  )
+}
+
+fn Layer.pairs_with(
+  self,
+  other: Layer,
+  relation: Relation,
+  is_wanted: fn(Int, Int) -> Bool,
+) -> List<(Int, Int)> {
+  @numbers().flat_map(ours => {
+    found = other.matches(relation.converse, @members[ours], theirs => is_wanted(ours, theirs))
+    found.map(theirs => (ours, theirs))
+  })
+}
+
+// A member that isn't wanted is never compared.
+fn Layer.matches(self, relation: Relation, shape: Shape, is_wanted: fn(Int) -> Bool) -> List<Int> {
+  @numbers().filter(number => is_wanted(number) and @members[number].relate(shape).holds(relation))
+}
+
+fn Layer.numbers(self) -> List<Int> { ascending(@members.keys()) }
+
+fn ascending(take numbers: List<Int>) -> List<Int> {
+  numbers.sort_by_int(number => number)
+  numbers
+}

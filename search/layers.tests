@@ -1,0 +1,102 @@
+// These answers were worked out by hand.
+import ../exact/grid { Point }
+import ../tests/notation { rectangle }
+
+fn point(x: Int, y: Int) -> Shape { Shape.point(Point(x, y)) }
+
+fn box(left: Int, bottom: Int, right: Int, top: Int) -> Shape {
+  Shape.polygon(rectangle(left, bottom, right, top))
+}
+
+fn town() -> Layer {
+  Layer([
+    Shape.polygon(rectangle(0, 0, 10, 10), holes: [rectangle(4, 4, 6, 6)]),
+    box(10, 0, 20, 10),
+    box(4, 4, 6, 6),
+    Shape.polyline([Point(-5, 2), Point(15, 2)]),
+    Shape(),
+    Shape.polygon([Point(10, 10), Point(20, 10), Point(20, 0), Point(15, 0), Point(10, 0)]),
+  ])
+}
+
+test "a search by a point" {
+  expect town().search(:contains, point(5, 5)) == [2]
+  expect town().search(:disjoint, point(5, 5)) == [0, 1, 3, 4, 5]
+  expect town().search(:contains, point(10, 2)) == [3]
+  expect town().search(:touches, point(10, 2)) == [0, 1, 5]
+  expect town().search(:covers, point(10, 2)) == [0, 1, 3, 5]
+}
+
+test "a search by a box" {
+  expect town().search(:within, box(0, 0, 20, 10)) == [0, 1, 2, 5]
+  expect town().search(:crosses, box(0, 0, 20, 10)) == [3]
+  expect town().search(:contains, box(0, 0, 20, 10)) == []
+}
+
+test "a search by the empty shape" {
+  expect town().search(:equals, Shape()) == [4]
+  expect town().search(:disjoint, Shape()) == [0, 1, 2, 3, 4, 5]
+  expect town().search(:covers, Shape()) == []
+}
+
+test "the pairs in a layer" {
+  expect town().pairs(:touches) == [(0, 1), (0, 2), (0, 5)]
+  expect town().pairs(:crosses) == [(0, 3), (1, 3), (3, 5)]
+  expect town().pairs(:equals) == [(1, 5)]
+  expect town().pairs(:within) == [(1, 5), (5, 1)]
+}
+
+test "a join" {
+  points = Layer([point(5, 5), point(12, 8), point(10, 5)])
+  expect points.join(:within, town()) == [(0, 2), (1, 1), (1, 5)]
+  expect town().join(:contains, points) == [(1, 1), (2, 0), (5, 1)]
+  expect town().join(:equals, town())
+    == [(0, 0), (1, 1), (1, 5), (2, 2), (3, 3), (4, 4), (5, 1), (5, 5)]
+  expect town().join(:disjoint, Layer()) == []
+}
+
+test "members are added, replaced and removed" {
+  var layer = town()
+  expect layer.remove(5) == box(10, 0, 20, 10)
+  expect layer.remove(5) is none
+  expect layer.replace(5, point(5, 5)) is none
+  expect [5, 6, -1].all(number => layer.get(number) is none)
+  expect layer.add(point(12, 8)) == 6
+  expect layer.replace(2, box(11, 7, 13, 9)) == box(4, 4, 6, 6)
+  expect layer.size() == 6
+  expect layer.search(:intersects, point(12, 8)) == [1, 2, 6]
+  expect layer.search(:intersects, point(5, 5)) == []
+}
+
+test "a layer that's been emptied still gives out new numbers, and so does a copy of it" {
+  var layer = Layer([point(0, 0)])
+  _ = layer.remove(0)
+  var other = copy layer
+  expect layer.add(point(1, 1)) == 1
+  expect other.size() == 0
+  expect other.add(point(2, 2)) == 1
+}
+
+const low = Int.min_value()
+const high = Int.max_value()
+
+test "members may reach the ends of Int" {
+  layer = Layer([
+    Shape.polyline([Point(low, low), Point(high, high)]),
+    Shape.polygon([Point(low, low), Point(high, low), Point(high, high)]),
+    point(high, high),
+  ])
+
+  expect layer.search(:intersects, point(1, 0)) == [1]
+  expect layer.search(:intersects, point(0, 1)) == []
+  expect layer.search(:touches, point(high, high)) == [0, 1]
+  expect layer.search(:equals, point(high, high)) == [2]
+}
+
+test "empty members equal each other, and meet nothing even at the ends of Int" {
+  corner = point(each(low, 0, high), each(low, 0, high))
+  layer = Layer([Shape(), corner, Shape()])
+  expect layer.pairs(:equals) == [(0, 2)]
+  expect layer.pairs(:disjoint) == [(0, 1), (0, 2), (1, 2)]
+  expect layer.search(:covered_by, corner) == [1]
+}
