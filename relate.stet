@@ -37,7 +37,7 @@ pub type Layer = layers.Layer
 
 // Points, polylines and polygons that have been checked and sorted. Make one once, and compare it
 // as often as you like.
-pub type Shape { marks: List<Mark> }
+pub type Shape { internal readonly marks: List<Mark> }
   claim is_in_order(@marks)
 
 // Whether a shape has every point, edge and end of these pieces, and nothing else.

@@ -1,8 +1,14 @@
 // A numbered collection of shapes, and the three questions that it answers.
 import ../relate { Shape }
 import ../topology/tables { Relation }
+import ./box_tree { BoxTree, Entry }
+import ./prepared { Prepared }
 
-pub type Layer { members: Map<Int, Shape> = Map(), next_number: Int = 0 }
+pub type Layer {
+  members: Map<Int, Prepared> = Map(),
+  boxes: BoxTree = BoxTree(),
+  next_number: Int = 0,
+}
 
 // The members are numbered from 0, in the order of the list.
 pub fn Layer.new(take shapes: List<Shape> = []) -> Layer {
@@ -15,30 +21,41 @@ pub fn Layer.new(take shapes: List<Shape> = []) -> Layer {
 pub fn Layer.size(self) -> Size { @members.size }
 
 // Returns none if no member has this number.
-pub fn Layer.get(self, number: Int) -> read Shape? { @members.get(number) }
+pub fn Layer.get(self, number: Int) -> read Shape? { @members.get(number)?.shape }
 
 // Returns the new member's number, which is the next that this layer has never used.
 pub fn Layer.add(edit self, take shape: Shape) -> Int {
   number = @next_number
   @next_number += 1
-  @members.put(number, shape)
+  @put(number, shape)
   number
 }
 
 // Returns the shape that was replaced. If no member has this number, it returns none and changes
 // nothing.
 pub fn Layer.replace(edit self, number: Int, take shape: Shape) -> Shape? {
-  if not @members.has(number) { return none }
-  @members.put(number, shape)
+  replaced = try @remove(number)
+  @put(number, shape)
+  replaced
 }
 
 // Returns the shape that was removed, or none if no member has this number.
-pub fn Layer.remove(edit self, number: Int) -> Shape? { @members.swap_remove(number) }
+pub fn Layer.remove(edit self, number: Int) -> Shape? {
+  member = try @members.swap_remove(number)
+  @boxes.remove(Entry { bounds: member.bounds, number })
+  member.shape
+}
+
+fn Layer.put(edit self, number: Int, take shape: Shape) {
+  member = Prepared(shape)
+  @boxes.insert(Entry { bounds: member.bounds, number })
+  @members.put(number, member)
+}
 
 // Returns the numbers of the members that have the relation to the shape, in ascending order. So
 // `:within` finds the members that lie within it.
 pub fn Layer.search(self, relation: Relation, shape: Shape) -> List<Int> {
-  @matches(relation, shape, _ => true)
+  @matches(relation, Prepared(shape), _ => true)
 }
 
 // Returns each pair of numbers where this layer's member has the relation to the other's, in order.
@@ -73,8 +90,28 @@ fn Layer.pairs_with(
 }
 
 // A member that isn't wanted is never compared.
-fn Layer.matches(self, relation: Relation, shape: Shape, is_wanted: fn(Int) -> Bool) -> List<Int> {
-  @numbers().filter(number => is_wanted(number) and @members[number].relate(shape).holds(relation))
+fn Layer.matches(
+  self,
+  relation: Relation,
+  question: Prepared,
+  is_wanted: fn(Int) -> Bool,
+) -> List<Int> {
+  if relation != :disjoint {
+    return ascending(@near_matches(relation, question, is_wanted))
+  }
+
+  meeting = Set.of(@near_matches(:intersects, question, is_wanted))
+  @numbers().filter(number => is_wanted(number) and not meeting.has(number))
+}
+
+fn Layer.near_matches(
+  self,
+  relation: Relation,
+  question: Prepared,
+  is_wanted: fn(Int) -> Bool,
+) -> List<Int> {
+  near = @boxes.find(box => question.reaches(box))
+  near.filter(number => is_wanted(number) and @members[number].contact(question).holds(relation))
 }
 
 fn Layer.numbers(self) -> List<Int> { ascending(@members.keys()) }

@@ -1,0 +1,23 @@
+// Upright boxes.
+import ./grid { Point }
+
+// A box includes its border, and may have no width or height.
+pub data Bounds { left: Int, bottom: Int, right: Int, top: Int }
+
+pub fn Bounds.new(point: Point) -> Bounds {
+  Bounds { left: point.x, bottom: point.y, right: point.x, top: point.y }
+}
+
+// Returns the smallest box around both.
+pub fn Bounds.union(self, other: Bounds) -> Bounds {
+  Bounds {
+    left: min(@left, other.left),
+    bottom: min(@bottom, other.bottom),
+    right: max(@right, other.right),
+    top: max(@top, other.top),
+  }
+}
+
+pub fn Bounds.meets(self, other: Bounds) -> Bool {
+  @left <= other.right and other.left <= @right and @bottom <= other.top and other.bottom <= @top
+}
