@@ -8,6 +8,10 @@ pub fn Bounds.new(point: Point) -> Bounds {
   Bounds { left: point.x, bottom: point.y, right: point.x, top: point.y }
 }
 
+pub fn Bounds.corners(self) -> [Point; 4] {
+  [Point(@left, @bottom), Point(@right, @top), Point(@right, @bottom), Point(@left, @top)]
+}
+
 // Returns the smallest box around both.
 pub fn Bounds.union(self, other: Bounds) -> Bounds {
   Bounds {

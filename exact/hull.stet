@@ -1,0 +1,34 @@
+// A convex region around some points, which is quick to test against a box.
+import ./bounds { Bounds }
+import ./grid { Point, Segment }
+
+// The part of a box that's between two parallel lines, one through `leftmost` and one through
+// `rightmost`. A box alone would be nearly all empty space around long, slanted edges.
+pub type Hull { pub readonly bounds: Bounds, heading: Segment, leftmost: Point, rightmost: Point }
+
+// Any heading will do, though one that follows the points gives a tighter hull.
+pub fn Hull.new(points: [Point], heading: Segment) -> Hull {
+  require not points.is_empty()
+
+  var bounds = Bounds(points[0]), leftmost = points[0], rightmost = points[0]
+  for point in points {
+    bounds = bounds.union(Bounds(point))
+    if heading.turn_to(Segment(leftmost, point)) > 0 { leftmost = point }
+    if heading.turn_to(Segment(rightmost, point)) < 0 { rightmost = point }
+  }
+
+  Hull { bounds, heading, leftmost, rightmost }
+}
+
+// This hull is the segment itself.
+pub fn Hull.of_segment(segment: Segment) -> Hull {
+  bounds = Bounds(segment.start).union(Bounds(segment.end))
+  Hull { bounds, heading: segment, leftmost: segment.start, rightmost: segment.start }
+}
+
+// If this is false, the hull and the box have no point in common.
+pub fn Hull.may_meet(self, box: Bounds) -> Bool {
+  @bounds.meets(box)
+    and box.corners().any(corner => @heading.turn_to(Segment(@leftmost, corner)) <= 0)
+    and box.corners().any(corner => @heading.turn_to(Segment(@rightmost, corner)) >= 0)
+}
