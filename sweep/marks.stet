@@ -93,7 +93,7 @@ pub fn ring_marks(corners: [Point], is_hole: Bool) -> List<Mark> {
   marks
 }
 
-fn edge_marks(a: Point, b: Point, role: Role) -> [Mark; 2] {
+pub fn edge_marks(a: Point, b: Point, role: Role) -> [Mark; 2] {
   [Mark { at: a, other_end: b, role }, Mark { at: b, other_end: a, role }]
 }
 
