@@ -15,6 +15,9 @@ type Node = leaf(Entry) | fork(Entry, Node, Node)
 
 pub fn BoxTree.new() -> BoxTree { BoxTree { root: none } }
 
+// Returns the box around all the entries, if there are any.
+pub fn BoxTree.bounds(self) -> Bounds? { @root?.entry().bounds }
+
 // No other entry may have the same number.
 pub fn BoxTree.insert(edit self, entry: Entry) {
   @root = match @root.take() {
@@ -45,6 +48,19 @@ fn Node.find(self, is_near: fn(Bounds) -> Bool, edit found: List<Int>) {
       first.find(is_near, edit found)
       second.find(is_near, edit found)
     }
+  }
+}
+
+// Whether one of the numbers that `find` would return is a match. It stops at the first.
+pub fn BoxTree.any(self, is_near: fn(Bounds) -> Bool, is_match: fn(Int) -> Bool) -> Bool {
+  @root is some(root) and root.any(is_near, is_match)
+}
+
+fn Node.any(self, is_near: fn(Bounds) -> Bool, is_match: fn(Int) -> Bool) -> Bool {
+  if not is_near(@entry().bounds) { return false }
+  match self {
+    :leaf(entry) => is_match(entry.number)
+    :fork(_, first, second) => first.any(is_near, is_match) or second.any(is_near, is_match)
   }
 }
 

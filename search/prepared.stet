@@ -1,25 +1,124 @@
-// A shape that's ready to be compared with many others.
+// A shape that's ready to be compared with many others, without reading all of it each time.
+//
+// The larger shape of a pair is trimmed to a few marks, which draw the same thing at and around
+// each point of the smaller. The usual sweep then compares those.
 import ../exact/bounds { Bounds }
-import ../exact/grid { Point }
+import ../exact/grid { Point, Segment }
+import ../exact/hull { Hull }
 import ../relate { Shape }
+import ../sweep/marks { Mark, Role, sort_marks }
 import ../topology/survey { swept_contact }
-import ../topology/tables { Contact }
+import ../topology/tables { Contact, Dimension, Party, larger }
+import ./box_tree { BoxTree, Entry }
+import ./chains { Chain, chains_of }
 
-pub type Prepared { pub readonly shape: Shape, pub readonly bounds: Bounds }
+pub type Prepared {
+  pub readonly shape: Shape,
+  pub readonly bounds: Bounds,
+  dimension: Dimension,
+  pieces: List<Piece>,
+  boxes: BoxTree,  // Its numbers are positions in `pieces`.
+}
+
+// A dot is a lone point, or the end of a line.
+type Piece = dot(Mark) | chain(Chain)
+
+fn Piece.bounds(self) -> Bounds {
+  match self {
+    :dot(mark) => Bounds(mark.at)
+    :chain(chain) => chain.bounds()
+  }
+}
+
+fn Piece.meets(self, box: Bounds) -> Bool {
+  match self {
+    :dot(mark) => Bounds(mark.at).meets(box)
+    :chain(chain) => chain.meets(box)
+  }
+}
+
+table dimension_of(role: Role) -> Dimension {
+  :lone_point        => :points
+  :line_end or :line => :lines
+  :floor or :ceiling => :area
+}
 
 // Empty shapes equal each other, so they all get this box, where a search by one finds the rest.
 const nowhere = Bounds(Point(Int.min_value(), Int.min_value()))
 
 pub fn Prepared.new(take shape: Shape) -> Prepared {
-  var bounds = shape.marks.first().map(mark => Bounds(mark.at)) else nowhere
-  for mark in shape.marks { bounds = bounds.union(Bounds(mark.at)) }
-  Prepared { shape, bounds }
+  var pieces = List<Piece>(), dimension = Dimension.nothing, boxes = BoxTree()
+  for chain in take chains_of(shape.marks) { pieces.push(:chain(chain)) }
+  for mark in shape.marks {
+    dimension = larger(dimension, dimension_of(mark.role))
+    if mark.role is :lone_point | :line_end { pieces.push(:dot(mark)) }
+  }
+
+  for number, piece in pieces { boxes.insert(Entry { bounds: piece.bounds(), number }) }
+  Prepared { shape, bounds: boxes.bounds() else nowhere, dimension, pieces, boxes }
 }
 
-// If this is false, then a shape with these bounds, or any inside them, is only disjoint from this.
-pub fn Prepared.reaches(self, box: Bounds) -> Bool { @bounds.meets(box) }
+// If this is false, then the only relation between this shape and one in the box is `disjoint`.
+pub fn Prepared.reaches(self, box: Bounds) -> Bool {
+  @bounds.meets(box) and (@pieces.is_empty() or @locate(box) != :outside)
+}
+
+// A box is inside or outside if none of the shape's edges or points is in it, even on its border.
+type Location = outside | inside | mixed
+
+fn Prepared.locate(self, box: Bounds) -> Location {
+  if @boxes.any(bounds => bounds.meets(box), number => @pieces[number].meets(box)) { return :mixed }
+  corner = Point(box.left, box.bottom)
+  var depth = 0
+  for number in @boxes.find(bounds => bounds.meets(Bounds(corner))) {
+    if @pieces[number] is :chain(chain) { depth += chain.depth_at(corner) }
+  }
+
+  if depth > 0 { :inside } else { :outside }
+}
 
 // Returns the contact that the table of the two shapes would show.
 pub fn Prepared.contact(self, other: Prepared) -> Contact {
-  swept_contact(@shape.marks, other.shape.marks)
+  if @shape.marks.size <= other.shape.marks.size { return @contact_with_larger(other) }
+  other.contact_with_larger(self).swapped()
 }
+
+fn Prepared.contact_with_larger(self, large: Prepared) -> Contact {
+  if @contact_by_bounds(large) is some(found) { return found }
+  if large.contact_by_bounds(self) is some(found) { return found.swapped() }
+  trimmed = large.marks_near(self)
+  var found = swept_contact(@shape.marks, trimmed)
+
+  // Whatever was trimmed away is outside this shape.
+  if trimmed.size < large.shape.marks.size { found.second.sticks_out = true }
+  found.second.dimension = large.dimension
+  found
+}
+
+// Returns the contact if this shape's box is all inside the other shape, or all outside it.
+fn Prepared.contact_by_bounds(self, other: Prepared) -> Contact? {
+  location = other.locate(@bounds)
+  if location == :mixed { return none }
+  common = if location == :inside { @dimension } else { :nothing }
+  Contact {
+    shapes_meet: common != :nothing,
+    common,
+    first: Party { dimension: @dimension, sticks_out: @dimension != common },
+    second: Party { dimension: other.dimension, sticks_out: other.dimension != :nothing },
+  }
+}
+
+fn Prepared.marks_near(self, other: Prepared) -> List<Mark> {
+  var marks = List<Mark>()
+  for number in @boxes.find(box => other.reaches(box)) {
+    match @pieces[number] {
+      :dot(mark) => marks.push(mark)
+      :chain(chain) => chain.add_marks(hull => other.may_reach(hull), edit marks)
+    }
+  }
+
+  sort_marks(edit marks)
+  marks
+}
+
+fn Prepared.may_reach(self, hull: Hull) -> Bool { hull.may_meet(@bounds) and @reaches(hull.bounds) }

@@ -4,6 +4,7 @@ import random { Rng }
 import ../relate { Point, Polygon, Shape }
 import ./judge { expect_right_table, expect_right_verdict }
 import ./notation { Drawing, moved }
+import ./pairwise { expect_right_contact, expect_right_layers }
 import ./scribbles { accepted_polygon, is_accepted, random_pair }
 
 // Around these sizes a float, an Int or an i128 runs out of room for a coordinate, for the distance
@@ -90,6 +91,18 @@ test "a huge polygon that has slipped is refused just when the model finds it in
     drawing = Drawing { polygons: [accepted_polygon(edit rng, size)] }
     expect_right_verdict(slipped(edit rng, lens, drawing))
   }
+}
+
+test "layers of huge shapes that miss by a unit answer as a list does" (seed: u64) {
+  var rng = random.new(seed)
+  lens = random_lens(edit rng, sizes[rng.below(sizes.size)])
+  shapes = List.filled_by(8, _ => {
+    (drawing, _) = random_pair(edit rng)
+    slipped_safely(edit rng, lens, drawing).shape()
+  })
+
+  for shape in shapes { expect_right_contact(shapes[0], shape) }
+  expect_right_layers(edit rng, shapes + [Shape()])
 }
 
 const least = Int.min_value()

@@ -1,7 +1,10 @@
 // A layer against a plain list of shapes, which are compared one pair at a time.
 import random { Rng }
-import ../relate { Layer, Relation, Shape, Table }
-import ./scribbles { crowded_drawing, random_pair }
+import ../relate { Layer, Point, Polygon, Relation, Shape, Table }
+import ../search/prepared { Prepared }
+import ../topology/tables { contact_of }
+import ./notation { Drawing, moved }
+import ./scribbles { comb, crowded_drawing, random_pair }
 
 // A member's number is its position, and one that's been removed leaves a gap.
 type Slots = List<Shape?>
@@ -93,9 +96,49 @@ test "layers of small shapes answer as a list does" (seed: u64) {
   expect_right_layers(edit rng, shapes + [Shape()])
 }
 
+// A small shape, anywhere on or just off a grid from 0 to `size`.
+fn stray_shape(edit rng: Rng, size: Int) -> Shape {
+  (right, up) = (rng.below(size + 8) - 8, rng.below(size + 8) - 8)
+  moved(random_pair(edit rng).0, point => Point(point.x + right, point.y + up)).shape()
+}
+
 test "so do layers of crowded shapes and small ones" (seed: u64) {
   var rng = random.new(seed)
   crowded = List.filled_by(2, _ => crowded_drawing(edit rng, 16).shape())
-  small = List.filled_by(8, _ => random_pair(edit rng).0.shape())
+  small = List.filled_by(8, _ => stray_shape(edit rng, 16))
   expect_right_layers(edit rng, crowded + small)
+}
+
+// A layer trims the larger shape of a pair. Its contact shows more of a mistake than a relation
+// does.
+pub fn expect_right_contact(first: Shape, second: Shape) {
+  found = first.relate(second)
+  (ours, theirs) = (Prepared(first), Prepared(second))
+  expect ours.contact(theirs) == contact_of((row, column) => found.dimension(row, column))
+  expect theirs.contact(ours) == contact_of((row, column) => found.dimension(column, row))
+}
+
+test "trimming a crowded shape or a comb never changes its contact with a small one" (seed: u64) {
+  var rng = random.new(seed)
+  size = 8 + rng.below(30)
+  for large in [crowded_drawing(edit rng, size).shape(), comb(edit rng, 10).shape()] {
+    for _ in 0..8 { expect_right_contact(large, stray_shape(edit rng, size)) }
+  }
+}
+
+// Shapes that are drawn separately seldom lie within one another, or along the same edges.
+test "nor its contact with itself, its own pieces, its rings and what fills its holes" (seed: u64) {
+  var rng = random.new(seed)
+  whole = crowded_drawing(edit rng, 8 + rng.below(30))
+  rings = whole.polygons.flat_map(polygon => polygon.holes + [polygon.shell])
+  pieces = [whole]
+    + whole.points.map(point => Drawing { points: [point] })
+    + whole.polygons.map(polygon => Drawing { polygons: [polygon] })
+    + rings.map(shell => Drawing { polygons: [Polygon { shell }] })
+    + (whole.polylines + rings).map(path => Drawing { polylines: [path] })
+    + (whole.polylines + rings).map(path => Drawing { points: path })
+  shape = whole.shape()
+  for _ in 0..8 {
+    expect_right_contact(shape, pieces[rng.below(pieces.size)].shape())
+  }
 }

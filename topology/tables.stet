@@ -157,6 +157,8 @@ pub fn Contact.holds(self, relation: Relation) -> Bool {
   }
 }
 
+pub fn Contact.swapped(self) -> Contact { Contact { ..self, first: @second, second: @first } }
+
 fn Contact.is_partly_shared(self) -> Bool {
   @common != :nothing and @first.sticks_out and @second.sticks_out
 }
@@ -165,6 +167,6 @@ inline fn largest(share: fn(Part) -> Dimension) -> Dimension {
   larger(share(:interior), larger(share(:boundary), share(:exterior)))
 }
 
-fn larger(a: Dimension, b: Dimension) -> Dimension {
+pub fn larger(a: Dimension, b: Dimension) -> Dimension {
   if a.exceeds(b) { a } else { b }
 }
