@@ -124,19 +124,19 @@ pub fn chains_of(marks: [Mark]) -> List<Chain> {
 fn joined(edges: [Segment], is_ring: Bool) -> List<Chain> {
   var junctions = Junctions { is_used: List.filled(edges.size, false) }
   for i, edge in edges {
-    junctions.exits.get_or_insert(edge.start, []).push((i, edge.end))
+    junctions.exits.get_or_insert(edge.start, []).push(Exit { edge: i, to: edge.end })
     if not is_ring {
-      junctions.exits.get_or_insert(edge.end, []).push((i, edge.start))
+      junctions.exits.get_or_insert(edge.end, []).push(Exit { edge: i, to: edge.start })
     }
   }
 
   var chains = List<Chain>()
   for i, edge in edges {
     if replace(edit junctions.is_used[i], true) { continue }
-    var vertices: List<Point> = [edge.start, edge.end], at = edge.end
-    while at != edge.start and junctions.leave(at) is some(next) {
+    var vertices: List<Point> = [edge.start, edge.end], last = edge
+    while last.end != edge.start and junctions.follow(last) is some(next) {
       vertices.push(next)
-      at = next
+      last = Segment(last.end, next)
     }
 
     chains.push(Chain(vertices, is_ring))
@@ -145,14 +145,30 @@ fn joined(edges: [Segment], is_ring: Bool) -> List<Chain> {
   chains
 }
 
-// An exit from a vertex is an edge's position, and the vertex that it leads to.
-type Junctions { exits: Map<Point, List<(Int, Point)>> = Map(), is_used: List<Bool> }
+type Junctions { exits: Map<Point, List<Exit>> = Map(), is_used: List<Bool> }
+data Exit { edge: Int, to: Point }
 
-// Uses up an edge that leaves the vertex, and returns where it leads.
-fn Junctions.leave(edit self, vertex: Point) -> Point? {
-  edit exits = try @exits.get(vertex)
+// Weighing every exit would be quadratic where thousands of edges share a vertex.
+const exits_weighed = 8
+
+// Uses up an edge that goes on from this one, and returns where it leads. Any would do, but keeping
+// left stays on one of several polygons that touch, so that a chain doesn't wander among them.
+fn Junctions.follow(edit self, arrival: Segment) -> Point? {
+  edit exits = try @exits.get(arrival.end)
+  exits.last_items(exits_weighed).sort_with((a, b) => is_right_of(arrival, a.to, b.to))
   loop {
-    (edge, next) = try exits.pop()
-    if not replace(edit @is_used[edge], true) { return next }
+    exit = try exits.pop()
+    if not replace(edit @is_used[exit.edge], true) { return exit.to }
   }
+}
+
+// Compares two ways to go on from an edge. Turning back counts as the farthest right.
+fn is_right_of(arrival: Segment, a: Point, b: Point) -> Bool {
+  (first, second) = (turn(arrival, a), turn(arrival, b))
+  if first != second { first < second } else { Segment(arrival.end, a).side_of(b) > 0 }
+}
+
+fn turn(arrival: Segment, to: Point) -> Int {
+  side = arrival.side_of(to)
+  if side == 0 and not Segment(arrival.start, to).has(arrival.end) { -2 } else { side }
 }

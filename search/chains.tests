@@ -1,6 +1,6 @@
 import random
 import ../sweep/marks { sort_marks }
-import ../tests/notation { Drawing, drawing }
+import ../tests/notation { Drawing, drawing, rectangle }
 import ../tests/scribbles { crowded_drawing }
 import ../topology/outlines { Polygon }
 
@@ -10,6 +10,15 @@ test "a shape's chains have each of its edges once" (seed: u64) {
   for chain in chains_of(drawn) { chain.add_marks(_ => true, edit found) }
   sort_marks(edit found)
   expect found == drawn.filter(mark => mark.at != mark.other_end)
+}
+
+test "polygons that share edges and corners each get a chain of their own" {
+  squares = List.filled_by(25, i => rectangle(i % 5, i / 5, i % 5 + 1, i / 5 + 1))
+  triangles = squares.flat_map(ring => [ring[..3].list(), ring[2..] + [ring[0]]])
+  shells = each(squares, triangles)
+  chains = chains_of(Drawing { polygons: shells.map(shell => Polygon { shell }) }.marks())
+  expect chains.size == shells.size
+  expect chains.all(chain => chain.vertices.size == shells[0].size + 1)
 }
 
 fn depth(shape: Str, x: Int, y: Int) -> Int {
