@@ -77,15 +77,21 @@ fn Prepared.locate(self, box: Bounds) -> Location {
   if depth > 0 { :inside } else { :outside }
 }
 
+// Trimming only pays if one shape has at least this many times as many marks as the other.
+const trimming_ratio = 4
+
 // Returns the contact that the table of the two shapes would show.
 pub fn Prepared.contact(self, other: Prepared) -> Contact {
-  if @shape.marks.size <= other.shape.marks.size { return @contact_with_larger(other) }
-  other.contact_with_larger(self).swapped()
+  if @contact_by_bounds(other) is some(found) { return found }
+  if other.contact_by_bounds(self) is some(found) { return found.swapped() }
+  (ours, theirs) = (@shape.marks.size, other.shape.marks.size)
+  if theirs >= trimming_ratio * ours { return @contact_by_trimming(other) }
+  if ours >= trimming_ratio * theirs { return other.contact_by_trimming(self).swapped() }
+  swept_contact(@shape.marks, other.shape.marks)
 }
 
-fn Prepared.contact_with_larger(self, large: Prepared) -> Contact {
-  if @contact_by_bounds(large) is some(found) { return found }
-  if large.contact_by_bounds(self) is some(found) { return found.swapped() }
+// This is right for shapes of any size.
+pub fn Prepared.contact_by_trimming(self, large: Prepared) -> Contact {
   trimmed = large.marks_near(self)
   var found = swept_contact(@shape.marks, trimmed)
 

@@ -109,13 +109,23 @@ test "so do layers of crowded shapes and small ones" (seed: u64) {
   expect_right_layers(edit rng, crowded + small)
 }
 
-// A layer trims the larger shape of a pair. Its contact shows more of a mistake than a relation
-// does.
+// A contact shows more of a mistake than a relation does. Each shape is also trimmed to the other,
+// though a layer only does that to one that's much larger.
 pub fn expect_right_contact(first: Shape, second: Shape) {
   found = first.relate(second)
   (ours, theirs) = (Prepared(first), Prepared(second))
-  expect ours.contact(theirs) == contact_of((row, column) => found.dimension(row, column))
-  expect theirs.contact(ours) == contact_of((row, column) => found.dimension(column, row))
+  forward = contact_of((row, column) => found.dimension(row, column))
+  backward = contact_of((row, column) => found.dimension(column, row))
+  expect ours.contact(theirs) == forward and ours.contact_by_trimming(theirs) == forward
+  expect theirs.contact(ours) == backward and theirs.contact_by_trimming(ours) == backward
+}
+
+test "trimming never changes the contact of two small shapes" (seed: u64) {
+  var rng = random.new(seed)
+  for _ in 0..20 {
+    (first, second) = random_pair(edit rng)
+    expect_right_contact(first.shape(), second.shape())
+  }
 }
 
 test "trimming a crowded shape or a comb never changes its contact with a small one" (seed: u64) {
