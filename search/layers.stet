@@ -9,11 +9,34 @@ pub type Layer {
   boxes: BoxTree = BoxTree(),
   next_number: Int = 0,
 }
+  claim @next_number >= 0
+  claim every number, _ in @members { 0 <= number < @next_number }
+
+  // A number that has been given out stays used, and once its member is gone it never has another.
+  claim every pub method {
+    @next_number >= old @next_number and every number in 0..(old @next_number) {
+      if @members.has(number) { (old @members).has(number) }
+    }
+  }
+
+// Whether every other number has the shape that it had before, or still has none.
+spec fn Layer.differs_only_at(self, before: Layer, number: Int) -> Bool {
+  every other: Int { other == number or identical(@get(other), before.get(other)) }
+}
 
 // The members are numbered from 0, in the order of the list.
 pub fn Layer.new(take shapes: List<Shape> = []) -> Layer {
+  claim result.size() == (old shapes).size and result.next_number == (old shapes).size
+  claim every number, shape in old shapes { result.get(number) == shape }
+
   var layer = Layer {}
-  for shape in take shapes { _ = layer.add(shape) }
+  for at, shape in take shapes {
+    invariant layer.size() == at and layer.next_number == at
+    invariant every number in 0..at { layer.get(number) == (old shapes)[number] }
+
+    _ = layer.add(shape)
+  }
+
   layer
 }
 
@@ -25,6 +48,10 @@ pub fn Layer.get(self, number: Int) -> read Shape? { @members.get(number)?.shape
 
 // Returns the new member's number, which is the next that this layer has never used.
 pub fn Layer.add(edit self, take shape: Shape) -> Int {
+  claim result == old @next_number and @next_number == result + 1
+  claim (old self).get(result) is none and @get(result) == old shape
+  claim @differs_only_at(old self, result) and @size() == (old self).size() + 1
+
   number = @next_number
   @next_number += 1
   @put(number, shape)
@@ -34,6 +61,11 @@ pub fn Layer.add(edit self, take shape: Shape) -> Int {
 // Returns the shape that was replaced. If no member has this number, it returns none and changes
 // nothing.
 pub fn Layer.replace(edit self, number: Int, take shape: Shape) -> Shape? {
+  claim result == (old self).get(number)
+  claim if result is none { identical(self, old self) } else { @get(number) == old shape }
+  claim @differs_only_at(old self, number)
+  claim @size() == (old self).size() and @next_number == old @next_number
+
   replaced = try @remove(number)
   @put(number, shape)
   replaced
@@ -41,12 +73,18 @@ pub fn Layer.replace(edit self, number: Int, take shape: Shape) -> Shape? {
 
 // Returns the shape that was removed, or none if no member has this number.
 pub fn Layer.remove(edit self, number: Int) -> Shape? {
+  claim result == (old self).get(number) and @get(number) is none
+  claim if result is none { identical(self, old self) } else { @size() == (old self).size() - 1 }
+  claim @differs_only_at(old self, number) and @next_number == old @next_number
+
   member = try @members.swap_remove(number)
   @boxes.remove(Entry { bounds: member.bounds, number })
   member.shape
 }
 
 fn Layer.put(edit self, number: Int, take shape: Shape) {
+  proved require 0 <= number < @next_number and not @members.has(number)
+
   member = Prepared(shape)
   @boxes.insert(Entry { bounds: member.bounds, number })
   @members.put(number, member)

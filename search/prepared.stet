@@ -47,6 +47,8 @@ table dimension_of(role: Role) -> Dimension {
 const nowhere = Bounds(Point(Int.min_value(), Int.min_value()))
 
 pub fn Prepared.new(take shape: Shape) -> Prepared {
+  claim identical(result.shape, old shape)
+
   var pieces = List<Piece>(), dimension = Dimension.nothing, boxes = BoxTree()
   for chain in take chains_of(shape.marks) { pieces.push(:chain(chain)) }
   for mark in shape.marks {
