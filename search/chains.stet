@@ -13,7 +13,7 @@ import ../sweep/marks { Mark, Role, edge_marks }
 pub type Chain { vertices: List<Point>, is_ring: Bool, hulls: List<Hull> }
 
 // The edges between two of a chain's vertices.
-data Run { first: Int, last: Int }
+data Run { first: Int, last: Int } where 0 <= first < last
 
 fn Run.is_edge(self) -> Bool { @last - @first == 1 }
 fn Run.middle(self) -> Int { (@first + @last) / 2 }
@@ -32,6 +32,8 @@ pub fn Chain.new(take vertices: List<Point>, is_ring: Bool) -> Chain {
 
 // Returns the run's longest edge, which its hull follows.
 fn Chain.add_hulls(edit self, run: Run) -> Segment {
+  decreases run.last - run.first
+
   if run.is_edge() { return @chord(run) }
   [earlier, later] = run.halves()
   first = @add_hulls(earlier)
@@ -59,7 +61,12 @@ pub fn Chain.bounds(self) -> Bounds { @hull(@whole()).bounds }
 pub fn Chain.meets(self, box: Bounds) -> Bool { @run_meets(@whole(), box) }
 
 fn Chain.run_meets(self, run: Run, box: Bounds) -> Bool {
-  @hull(run).may_meet(box) and (run.is_edge() or run.halves().any(half => @run_meets(half, box)))
+  decreases run.last - run.first
+
+  if not @hull(run).may_meet(box) { return false }
+  if run.is_edge() { return true }
+  [earlier, later] = run.halves()
+  @run_meets(earlier, box) or @run_meets(later, box)
 }
 
 // Returns what the chain adds to its shape's depth, at a point that isn't on it.
@@ -93,6 +100,8 @@ fn Chain.role_of(self, edge: Segment) -> Role {
 
 // Visits the edges that are near. In place of the other runs, a ring has their chords.
 fn Chain.visit_outline(self, run: Run, is_near: fn(Hull) -> Bool, visit: fn(Segment)) {
+  decreases run.last - run.first
+
   chord = @chord(run)
   if not is_near(@hull(run)) {
     if @is_ring and chord.start != chord.end { visit(chord) }
