@@ -8,6 +8,14 @@ pub fn Bounds.new(point: Point) -> Bounds {
   Bounds { left: point.x, bottom: point.y, right: point.x, top: point.y }
 }
 
+pub spec fn Bounds.has(self, point: Point) -> Bool {
+  @left <= point.x <= @right and @bottom <= point.y <= @top
+}
+
+pub spec fn Bounds.encloses(self, other: Bounds) -> Bool {
+  @left <= other.left and @bottom <= other.bottom and other.right <= @right and other.top <= @top
+}
+
 pub fn Bounds.corners(self) -> [Point; 4] {
   [Point(@left, @bottom), Point(@right, @top), Point(@right, @bottom), Point(@left, @top)]
 }

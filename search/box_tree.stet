@@ -8,10 +8,41 @@ import ../exact/bounds { Bounds }
 pub data Entry { bounds: Bounds, number: Int }
 
 pub type BoxTree { root: Node? }
+  claim if @root is some(root) { root.is_nested() }
+
+pub spec fn BoxTree.has(self, entry: Entry) -> Bool { @root is some(root) and root.has(entry) }
+
+pub spec fn BoxTree.count(self, number: Int) -> Int {
+  if @root is some(root) { root.count(number) } else { 0 }
+}
 
 // A fork's own entry has the box around all that are below it, and the number of one of them. So
 // its key starts with the bits that theirs all share.
 type Node = leaf(Entry) | fork(Entry, Node, Node)
+
+spec fn Node.has(self, entry: Entry) -> Bool {
+  match self {
+    :leaf(own) => own == entry
+    :fork(_, first, second) => first.has(entry) or second.has(entry)
+  }
+}
+
+spec fn Node.count(self, number: Int) -> Int {
+  claim result >= 0
+
+  match self {
+    :leaf(own) => Int(own.number == number)
+    :fork(_, first, second) => first.count(number) + second.count(number)
+  }
+}
+
+// Whether each fork's box is around every entry below it.
+spec fn Node.is_nested(self) -> Bool {
+  :fork(own, first, second) = self else return true
+  first.is_nested() and second.is_nested() and every entry: Entry {
+    if @has(entry) { own.bounds.encloses(entry.bounds) }
+  }
+}
 
 pub fn BoxTree.new() -> BoxTree { BoxTree { root: none } }
 
@@ -20,6 +51,11 @@ pub fn BoxTree.bounds(self) -> Bounds? { @root?.entry().bounds }
 
 // No other entry may have the same number.
 pub fn BoxTree.insert(edit self, entry: Entry) {
+  claim every other: Entry { @has(other) == ((old self).has(other) or other == entry) }
+  claim every number: Int {
+    @count(number) == (old self).count(number) + Int(number == entry.number)
+  }
+
   @root = match @root.take() {
     some(root) => root.inserted(entry)
     none => :leaf(entry)
@@ -28,6 +64,11 @@ pub fn BoxTree.insert(edit self, entry: Entry) {
 
 // The entry has to be there.
 pub fn BoxTree.remove(edit self, entry: Entry) {
+  claim every other: Entry { other == entry or @has(other) == (old self).has(other) }
+  claim every number: Int {
+    @count(number) == (old self).count(number) - Int(number == entry.number)
+  }
+
   root = @root.take() else panic("only an entry that's there is removed")
   @root = root.removed(entry)
 }
@@ -35,12 +76,34 @@ pub fn BoxTree.remove(edit self, entry: Entry) {
 // Returns the numbers of the entries whose boxes pass the test, in no particular order. If a box
 // passes, then so must any box around it.
 pub fn BoxTree.find(self, is_near: fn(Bounds) -> Bool) -> List<Int> {
+  claim every number: Int { result.count_of(number) <= @count(number) }
+  claim every entry: Entry {
+    if @has(entry) and every box: Bounds {
+      if box.encloses(entry.bounds) { is_near(box) }
+    } {
+      result.has(entry.number)
+    }
+  }
+
   var found = List<Int>()
   if @root is some(root) { root.find(is_near, edit found) }
   found
 }
 
 fn Node.find(self, is_near: fn(Bounds) -> Bool, edit found: List<Int>) {
+  proved require @is_nested()
+  claim every number: Int {
+    0 <= found.count_of(number) - (old found).count_of(number) <= @count(number)
+  }
+
+  claim every entry: Entry {
+    if @has(entry) and every box: Bounds {
+      if box.encloses(entry.bounds) { is_near(box) }
+    } {
+      found.count_of(entry.number) > 0
+    }
+  }
+
   if not is_near(@entry().bounds) { return }
   match self {
     :leaf(entry) => found.push(entry.number)
@@ -71,11 +134,23 @@ fn Node.entry(self) -> Entry {
 }
 
 fn fork(take first: Node, take second: Node) -> Node {
+  claim if (old first).is_nested() and (old second).is_nested() { result.is_nested() }
+
   bounds = first.entry().bounds.union(second.entry().bounds)
   :fork(Entry { bounds, number: first.entry().number }, first, second)
 }
 
 fn Node.inserted(take self, entry: Entry) -> Node {
+  proved require @is_nested()
+  claim result.is_nested()
+  claim every other: Entry {
+    result.has(other) == ((old self).has(other) or other == entry)
+  }
+
+  claim every number: Int {
+    result.count(number) == (old self).count(number) + Int(number == entry.number)
+  }
+
   match take self {
     :leaf(other) => fork(:leaf(other), :leaf(entry))
     :fork(_, first, second) => match side_for(entry, first.entry(), second.entry()) {
@@ -87,6 +162,16 @@ fn Node.inserted(take self, entry: Entry) -> Node {
 }
 
 fn Node.removed(take self, entry: Entry) -> Node? {
+  proved require @is_nested()
+  claim if result is some(rest) { rest.is_nested() }
+  claim every other: Entry {
+    other == entry or (result is some(rest) and rest.has(other)) == (old self).has(other)
+  }
+
+  claim every number: Int {
+    (result?.count(number) else 0) == (old self).count(number) - Int(number == entry.number)
+  }
+
   match take self {
     :leaf(other) => if other == entry {
       none

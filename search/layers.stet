@@ -12,6 +12,10 @@ pub type Layer {
   claim @next_number >= 0
   claim every number, _ in @members { 0 <= number < @next_number }
 
+  // The tree has each member once, under the bounds that it has now, and nothing else.
+  claim every number: Int { @boxes.count(number) == Int(@members.has(number)) }
+  claim every number, member in @members { @boxes.has(Entry { bounds: member.bounds, number }) }
+
   // A number that has been given out stays used, and once its member is gone it never has another.
   claim every pub method {
     @next_number >= old @next_number and every number in 0..(old @next_number) {
