@@ -3,6 +3,7 @@ import ../relate { Shape }
 import ../topology/tables { Relation }
 import ./box_tree { BoxTree, Entry }
 import ./prepared { Prepared }
+import ../exact/bounds { Bounds }
 
 pub type Layer {
   members: Map<Int, Prepared> = Map(),
@@ -94,14 +95,42 @@ fn Layer.put(edit self, number: Int, take shape: Shape) {
   @members.put(number, member)
 }
 
+// A member is listed just if its contact with the question has the relation, unless it's in a box
+// that the question doesn't reach. Then it may be taken as disjoint, without being compared.
+spec fn is_verdict(
+  is_listed: Bool,
+  member: Prepared,
+  relation: Relation,
+  question: Prepared,
+) -> Bool {
+  is_listed == member.contact(question).holds(relation)
+    or (is_listed == (relation == :disjoint)
+      and any box: Bounds { box.encloses(member.bounds) and not question.reaches(box) })
+}
+
 // Returns the numbers of the members that have the relation to the shape, in ascending order. So
 // `:within` finds the members that lie within it.
 pub fn Layer.search(self, relation: Relation, shape: Shape) -> List<Int> {
+  claim result.strictly_sorted((a, b) => a < b)
+  claim every number in result { @members.has(number) }
+  claim every number, member in @members {
+    is_verdict(result.has(number), member, relation, Prepared(shape))
+  }
+
   @matches(relation, Prepared(shape), _ => true)
 }
 
 // Returns each pair of numbers where this layer's member has the relation to the other's, in order.
 pub fn Layer.join(self, relation: Relation, other: Layer) -> List<(Int, Int)> {
+  claim result.strictly_sorted((a, b) => a < b)
+  claim every pair in result { @members.has(pair.0) and other.members.has(pair.1) }
+  claim every a, first in @members {
+    every b, second in other.members {
+      is_verdict(result.has((a, b)), first, relation, second)
+        or is_verdict(result.has((a, b)), second, relation.converse, first)
+    }
+  }
+
   // Only the smaller layer is gone through, member by member.
   if @size() <= other.size() { return @pairs_with(other, relation, (_, _) => true) }
   swapped = other.pairs_with(self, relation.converse, (_, _) => true)
@@ -111,6 +140,22 @@ pub fn Layer.join(self, relation: Relation, other: Layer) -> List<(Int, Int)> {
 // Returns each pair of different members that has the relation, in order. If the relation is the
 // same both ways, a pair is given once, with its lower number first.
 pub fn Layer.pairs(self, relation: Relation) -> List<(Int, Int)> {
+  spec has_order = relation is :contains | :within | :covers | :covered_by
+  claim result.strictly_sorted((a, b) => a < b)
+  claim every pair in result {
+    @members.has(pair.0)
+      and @members.has(pair.1)
+      and if has_order { pair.0 != pair.1 } else { pair.0 < pair.1 }
+  }
+
+  claim every a, first in @members {
+    every b, second in @members {
+      if a < b or (has_order and a != b) {
+        is_verdict(result.has((a, b)), second, relation.converse, first)
+      }
+    }
+  }
+
   is_mutual = relation.converse == relation
   @pairs_with(
     self,
@@ -125,10 +170,52 @@ fn Layer.pairs_with(
   relation: Relation,
   is_wanted: fn(Int, Int) -> Bool,
 ) -> List<(Int, Int)> {
-  @numbers().flat_map(ours => {
+  claim result.strictly_sorted((a, b) => a < b)
+  claim every pair in result {
+    @members.has(pair.0) and other.members.has(pair.1) and is_wanted(pair.0, pair.1)
+  }
+
+  claim every a, first in @members {
+    every b, second in other.members {
+      if is_wanted(a, b) {
+        is_verdict(result.has((a, b)), second, relation.converse, first)
+      }
+    }
+  }
+
+  numbers = @numbers()
+  prove every number, _ in @members { numbers.has(number) }
+  var pairs = List<(Int, Int)>()
+  for at, ours in numbers {
+    invariant pairs.strictly_sorted((a, b) => a < b)
+    invariant every pair in pairs { at > 0 and pair.0 <= numbers[at - 1] }
+    invariant every pair in pairs {
+      @members.has(pair.0) and other.members.has(pair.1) and is_wanted(pair.0, pair.1)
+    }
+
+    invariant every i in 0..at {
+      every b, second in other.members {
+        if is_wanted(numbers[i], b) {
+          is_verdict(pairs.has((numbers[i], b)), second, relation.converse, @members[numbers[i]])
+        }
+      }
+    }
+
     found = other.matches(relation.converse, @members[ours], theirs => is_wanted(ours, theirs))
-    found.map(theirs => (ours, theirs))
-  })
+    add_pairs(edit pairs, ours, found)
+  }
+
+  pairs
+}
+
+fn add_pairs(edit pairs: List<(Int, Int)>, first: Int, seconds: [Int]) {
+  claim every a: Int {
+    every b: Int {
+      pairs.has((a, b)) == ((old pairs).has((a, b)) or (a == first and seconds.has(b)))
+    }
+  }
+
+  pairs.append(seconds.map(second => (first, second)))
 }
 
 // A member that isn't wanted is never compared.
@@ -138,6 +225,12 @@ fn Layer.matches(
   question: Prepared,
   is_wanted: fn(Int) -> Bool,
 ) -> List<Int> {
+  claim result.strictly_sorted((a, b) => a < b)
+  claim every number in result { @members.has(number) and is_wanted(number) }
+  claim every number, member in @members {
+    if is_wanted(number) { is_verdict(result.has(number), member, relation, question) }
+  }
+
   if relation != :disjoint {
     return ascending(@near_matches(relation, question, is_wanted))
   }
@@ -152,6 +245,13 @@ fn Layer.near_matches(
   question: Prepared,
   is_wanted: fn(Int) -> Bool,
 ) -> List<Int> {
+  proved require relation != :disjoint
+  claim every number: Int { result.count_of(number) <= 1 }
+  claim every number in result { @members.has(number) and is_wanted(number) }
+  claim every number, member in @members {
+    if is_wanted(number) { is_verdict(result.has(number), member, relation, question) }
+  }
+
   near = @boxes.find(box => question.reaches(box))
   near.filter(number => is_wanted(number) and @members[number].contact(question).holds(relation))
 }
@@ -159,6 +259,10 @@ fn Layer.near_matches(
 fn Layer.numbers(self) -> List<Int> { ascending(@members.keys()) }
 
 fn ascending(take numbers: List<Int>) -> List<Int> {
+  proved require every number: Int { numbers.count_of(number) <= 1 }
+  claim result.strictly_sorted((a, b) => a < b)
+  claim every number: Int { result.has(number) == (old numbers).has(number) }
+
   numbers.sort_by_int(number => number)
   numbers
 }
