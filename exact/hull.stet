@@ -6,12 +6,24 @@ import ./grid { Point, Segment }
 // `rightmost`. A box alone would be nearly all empty space around long, slanted edges.
 pub type Hull { pub readonly bounds: Bounds, heading: Segment, leftmost: Point, rightmost: Point }
 
+pub spec fn Hull.has(self, point: Point) -> Bool {
+  @bounds.has(point)
+    and leftness(@heading, @rightmost) <= leftness(@heading, point) <= leftness(@heading, @leftmost)
+}
+
+spec fn leftness(heading: Segment, point: Point) -> Int {
+  (heading.end.x - heading.start.x) * point.y - (heading.end.y - heading.start.y) * point.x
+}
+
 // Any heading will do, though one that follows the points gives a tighter hull.
 pub fn Hull.new(points: [Point], heading: Segment) -> Hull {
   require not points.is_empty()
+  claim every point in points { result.has(point) }
 
   var bounds = Bounds(points[0]), leftmost = points[0], rightmost = points[0]
-  for point in points {
+  for at, point in points {
+    invariant every i in 0..at { Hull { bounds, heading, leftmost, rightmost }.has(points[i]) }
+
     bounds = bounds.union(Bounds(point))
     if heading.turn_to(Segment(leftmost, point)) > 0 { leftmost = point }
     if heading.turn_to(Segment(rightmost, point)) < 0 { rightmost = point }
@@ -22,13 +34,35 @@ pub fn Hull.new(points: [Point], heading: Segment) -> Hull {
 
 // This hull is the segment itself.
 pub fn Hull.of_segment(segment: Segment) -> Hull {
+  claim every point: Point { result.has(point) == segment.has(point) }
+
   bounds = Bounds(segment.start).union(Bounds(segment.end))
   Hull { bounds, heading: segment, leftmost: segment.start, rightmost: segment.start }
 }
 
 // If this is false, the hull and the box have no point in common.
 pub fn Hull.may_meet(self, box: Bounds) -> Bool {
+  claim every point: Point {
+    if @has(point) and box.has(point) { result }
+  } by {
+    corners_are_extreme(@heading, box, point)
+  }
+
   @bounds.meets(box)
     and box.corners().any(corner => @heading.turn_to(Segment(@leftmost, corner)) <= 0)
     and box.corners().any(corner => @heading.turn_to(Segment(@rightmost, corner)) >= 0)
+}
+
+proof fn corners_are_extreme(heading: Segment, box: Bounds, point: Point) {
+  require box.has(point)
+  claim any corner in box.corners() { leftness(heading, corner) <= leftness(heading, point) }
+  claim any corner in box.corners() { leftness(heading, corner) >= leftness(heading, point) }
+
+  (rises, advances) = (heading.end.y >= heading.start.y, heading.end.x >= heading.start.x)
+  rightmost =
+    Point(if rises { box.right } else { box.left }, if advances { box.bottom } else { box.top })
+  leftmost =
+    Point(if rises { box.left } else { box.right }, if advances { box.top } else { box.bottom })
+  prove leftness(heading, rightmost) <= leftness(heading, point) <= leftness(heading, leftmost)
+  prove box.corners().has(rightmost) and box.corners().has(leftmost)
 }

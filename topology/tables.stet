@@ -157,7 +157,11 @@ pub fn Contact.holds(self, relation: Relation) -> Bool {
   }
 }
 
-pub fn Contact.swapped(self) -> Contact { Contact { ..self, first: @second, second: @first } }
+pub fn Contact.swapped(self) -> Contact {
+  claim every relation: Relation { result.holds(relation.converse) == @holds(relation) }
+
+  Contact { ..self, first: @second, second: @first }
+}
 
 fn Contact.is_partly_shared(self) -> Bool {
   @common != :nothing and @first.sticks_out and @second.sticks_out
