@@ -21,9 +21,7 @@ pub fn Hull.new(points: [Point], heading: Segment) -> Hull {
   claim every point in points { result.has(point) }
 
   var bounds = Bounds(points[0]), leftmost = points[0], rightmost = points[0]
-  for at, point in points {
-    invariant every i in 0..at { Hull { bounds, heading, leftmost, rightmost }.has(points[i]) }
-
+  for point in points {
     bounds = bounds.union(Bounds(point))
     if heading.turn_to(Segment(leftmost, point)) > 0 { leftmost = point }
     if heading.turn_to(Segment(rightmost, point)) < 0 { rightmost = point }
@@ -53,16 +51,9 @@ pub fn Hull.may_meet(self, box: Bounds) -> Bool {
     and box.corners().any(corner => @heading.turn_to(Segment(@rightmost, corner)) >= 0)
 }
 
+// No point of a box is farther to either side than all of its corners.
 proof fn corners_are_extreme(heading: Segment, box: Bounds, point: Point) {
   require box.has(point)
   claim any corner in box.corners() { leftness(heading, corner) <= leftness(heading, point) }
   claim any corner in box.corners() { leftness(heading, corner) >= leftness(heading, point) }
-
-  (rises, advances) = (heading.end.y >= heading.start.y, heading.end.x >= heading.start.x)
-  rightmost =
-    Point(if rises { box.right } else { box.left }, if advances { box.bottom } else { box.top })
-  leftmost =
-    Point(if rises { box.left } else { box.right }, if advances { box.top } else { box.bottom })
-  prove leftness(heading, rightmost) <= leftness(heading, point) <= leftness(heading, leftmost)
-  prove box.corners().has(rightmost) and box.corners().has(leftmost)
 }

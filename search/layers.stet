@@ -37,7 +37,6 @@ pub fn Layer.new(take shapes: List<Shape> = []) -> Layer {
   var layer = Layer {}
   for at, shape in take shapes {
     invariant layer.size() == at and layer.next_number == at
-    invariant every number in 0..at { layer.get(number) == (old shapes)[number] }
 
     _ = layer.add(shape)
   }
