@@ -1,7 +1,6 @@
 // A short way for tests to write vertices and shapes.
 import ../relate { Point, Polygon, Shape }
-import ../sweep/marks { Mark, point_mark, sort_marks }
-import ../topology/outlines { checked_polygon, checked_polyline }
+import ../sweep/marks { Mark }
 
 // Reads a list such as "0 0, 4 0, 4 3".
 pub fn path(text: Str) -> List<Point> {
@@ -31,14 +30,7 @@ pub data Drawing {
 
 pub fn Drawing.shape(self) -> Shape { Shape(@points, @polylines, @polygons) }
 
-// A Shape keeps its marks to itself, so a test that runs the sweep directly gets them here.
-pub fn Drawing.marks(self) -> List<Mark> {
-  var marks = @points.map(point_mark)
-  for line in @polylines { marks.append(checked_polyline(line, 0)) }
-  for each_polygon in @polygons { marks.append(checked_polygon(each_polygon, 0)) }
-  sort_marks(edit marks)
-  marks
-}
+pub fn Drawing.marks(self) -> List<Mark> { @shape().marks }
 
 // Reads a list such as "points 1 1, 2 2 + line 0 0, 5 0 + polygon 0 0, 4 0, 4 3".
 pub fn drawing(text: Str) -> Drawing {
