@@ -2,7 +2,8 @@
 
 Decides whether points, lines and polygons touch, cross, overlap or contain one another, from one
 exact table of how their interiors, boundaries and exteriors meet. GIS tools call that table DE-9IM.
-A coordinate may be any `Int`, and nothing is ever rounded.
+A coordinate may be any `Int`, and nothing is ever rounded. A [layer](#layers) asks the same of many
+shapes at once.
 
 Add it to your project with `stet add PATH/TO/THIS/FOLDER local/relate`, and then:
 
@@ -77,6 +78,49 @@ returns a `Point` if it's on the grid.
 | `:overlaps` | Each is partly outside the other, and both have the dimension of their interiors' meeting |
 | `:crosses` | Each is partly outside the other, and their interiors meet in a lower dimension than one has |
 
+## Layers
+
+A `Layer` holds any shapes, numbered from 0, and finds those that have any of the ten relations.
+Its answers are those that `relate` would give, one pair at a time.
+
+```stet
+import local/relate { Layer, Point, Shape }
+
+fn room(left: Int, right: Int) -> Shape {
+  Shape.polygon([Point(left, 0), Point(right, 0), Point(right, 5), Point(left, 5)])
+}
+
+fn main() {
+  var rooms = Layer([room(0, 4), room(4, 9), room(8, 12)])
+  cursor = Shape.point(Point(6, 2))
+  Console.print("{rooms.search(:contains, cursor)}")  // [1]
+  Console.print("{rooms.search(:within, room(0, 10))}")  // [0, 1]
+  Console.print("{rooms.pairs(:overlaps)}")  // [(1, 2)]
+
+  if rooms.replace(2, room(9, 12)) is none { Console.print("there's no room 2") }
+  Console.print("{rooms.pairs(:touches)}")  // [(0, 1), (1, 2)]
+
+  lamps = Layer([Shape.point(Point(10, 1)), Shape.point(Point(1, 1))])
+  Console.print("{lamps.join(:within, rooms)}")  // [(0, 2), (1, 0)]
+}
+```
+
+| Call | What it returns |
+|-|-|
+| `Layer(shapes)`, `Layer()` | A layer of those members, or of none |
+| `size()` | How many members there are now |
+| `get(number)` | That member's shape |
+| `add(shape)` | Its number, which is the next that this layer has never used |
+| `replace(number, shape)` | The shape that had this number |
+| `remove(number)` | The shape that was removed. Nothing is renumbered |
+| `search(relation, shape)` | The numbers of the members that have the relation to the shape, ascending |
+| `join(relation, other)` | Each `(ours, theirs)` where our member has the relation to the other layer's |
+| `pairs(relation)` | The same within one layer, never pairing a member with itself |
+
+`get`, `replace` and `remove` return none, and change nothing, if the number isn't there. Pairs are
+sorted by first number, then second. `pairs` gives each order that holds for `:contains`, `:within`,
+`:covers` and `:covered_by`. For the other six it gives a pair once, lower number first.
+
 ## Speed
 
 One sweep over both shapes makes O((n + k) log n) comparisons, for n vertices and k crossings,
@@ -86,7 +130,39 @@ step, which only shows once there are millions.
 Two quadrilaterals take about 12 µs. Two polygons of a million vertices each take 1 to 5 s to make
 and 0.5 to 2.5 s to relate, or about 9 s and 13 s if they're all long, ragged teeth, and up to about
 500 MB. A million crossings take 1 to 2 s, or 5 to 12 s with 60-bit coordinates. Every call reads
-all of both shapes, so to search many shapes, first narrow them by bounding box.
+all of both shapes, so to search many shapes, use a layer.
+
+A layer passes over the members whose bounding boxes the question doesn't reach, and reads only the
+part of a large shape that's near a small one. test/layers.stet measured these on one core of a
+noisy machine. They include making the shapes and layers.
+
+| Job | Time |
+|-|-|
+| 100,000 searches by point, among 100,000 parcels and four long roads | 0.5 s |
+| 100,000 additions, replacements or removals there, each with a search | 1.1 to 1.4 s |
+| A join of 100,000 points with those parcels | 0.5 to 0.6 s |
+| The pairs that touch, and those that overlap, among 40,000 tiles | 0.9 to 1.1 s |
+| 100,000 small squares well inside a county of 50,000 vertices | 0.3 to 0.8 s |
+| 100,000 points, all on its border | 0.8 to 1.4 s |
+| 100,000 short lines, all across its border | 1.1 to 1.9 s |
+| 100,000 small squares, all across its border | 1.3 to 2.2 s |
+
+Each of the county's ranges covers both one search of the small shapes, and 100,000 searches of a
+layer that holds the county. A layer of a million parcels takes about 3 s and 1.2 GB to make.
+
+This input is slower:
+
+- **Many searches by the same large shape.** Each search first indexes the shape that it's given,
+  which takes about 20 ms at 50,000 vertices. Keep that shape in a layer of its own, and `join`.
+- **Many bounding boxes that overlap,** such as those of thousands of long, slanted lines, whether
+  they're members or the pieces of one shape. Each is looked at, so a search among 25,000 takes
+  about 1.5 ms. One among 100,000 very long, level lines that lie close together, with ragged
+  ends, takes about as long.
+- **A shape that winds around the question many times.** A small square takes about 0.4 ms against a
+  spiral of 100 turns, and 12 ms against 12,000 rings that lie inside one another.
+- **Two large shapes.** If their boxes overlap, the pair may take as long as `relate` does, or longer
+  if they're also of the kinds above. A simple polygon over much of a large shape reads all of that
+  part.
 
 ## What's proved, and what's tested
 
@@ -108,9 +184,22 @@ These are proved, for every call that returns:
 - The arithmetic is exact at any size for which side of a line a point is on, whether it's on an
   edge, where two lines cross, the point halfway between two, and which of two comes first.
 
+So are these, of a layer:
+
+- A number stays with its member until that's removed, and is never given out again. Each change
+  affects only its own number, and one to a number that isn't there changes nothing.
+- After any changes, its index has each present member once, under that member's box.
+- Each answer is in order, lists nothing twice, and names only present members. `pairs` never pairs
+  a member with itself, and keeps to the rule above on which orders to give.
+- A member or a pair is listed exactly when the layer's own comparison finds the relation, unless
+  one shape is in a box that the other was found not to reach. Then it may be taken as disjoint.
+  That this comparison agrees with `relate`, that a shape's box is around it, and which boxes a shape
+  reaches are only tested.
+
 One rule is checked on every call. Two shapes of polygons alone are said to touch exactly when their
 table has a meeting of the boundaries and none of the interiors. If a bug in the sweep broke that,
-`relate` would panic. It's proved that no such pair gets past the check.
+`relate` would panic. It's proved that no such pair gets past the check. A layer's sweeps make the
+same check, with no proof.
 
 The rest is only tested. That includes that the sweep fills in the right table, that `dimension` and
 the printed form read the right cell of it, that examples lie in their parts, which polygons are
@@ -124,11 +213,14 @@ no geometry with the package. No other GIS tool has been compared.
 - For small and many-piece shapes, so is every node, edge and face that the sweep finds, with each
   shape swept as the first.
 - Reordering the pieces changes nothing, and copies stretched over all of `Int` have the same table.
-- At 100,000 vertices, test/large.stet checks the tables of six regular patterns, and one test
+- After random changes, a layer's three questions are compared with `relate` on each pair, for all
+  ten relations. That's done for small, many-piece and huge shapes, and so is the layer's comparison
+  of a single pair. test/layers.stet checks the answers and times of the jobs above.
+, test/large.stet checks the tables of six regular patterns, and one test
   checks the examples of a ragged pair.
 - The work of keeping 1.7 million edges in order is counted. slow/mirrored.stet, which is run by
   hand, times shapes of four million lines.
 
-In the source, exact/ has the arithmetic, sweep/ cuts the plane into cells, and topology/ checks
-shapes and fills in the table. The laws above are stated in relate.stet, redrawing_proofs.stet,
-proved.stet and topology/corner_proofs.stet.
+In the source, exact/ has the arithmetic, sweep/ cuts the plane into cells, topology/ checks shapes
+and fills in the table, and search/ has layers. The laws above are stated in relate.stet,
+redrawing_proofs.stet, proved.stet, topology/corner_proofs.stet and search/layers.stet.
