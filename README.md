@@ -133,19 +133,19 @@ and 0.5 to 2.5 s to relate, or about 9 s and 13 s if they're all long, ragged te
 all of both shapes, so to search many shapes, use a layer.
 
 A layer passes over the members whose bounding boxes the question doesn't reach, and reads only the
-part of a large shape that's near a small one. test/layers.stet measured these on one core of a
-noisy machine. They include making the shapes and layers.
+part of a large shape that's near a small one. slow/timed_layers.stet measured these on one core of
+a noisy machine. They include making the shapes and layers.
 
 | Job | Time |
 |-|-|
-| 100,000 searches by point, among 100,000 parcels and four long roads | 0.5 s |
-| 100,000 additions, replacements or removals there, each with a search | 1.1 to 1.4 s |
+| 100,000 searches by point, among 100,000 parcels and four long roads | 0.5 to 0.6 s |
+| 100,000 additions, replacements or removals there, each with a search | 1.1 to 1.5 s |
 | A join of 100,000 points with those parcels | 0.5 to 0.6 s |
-| The pairs that touch, and those that overlap, among 40,000 tiles | 0.9 to 1.1 s |
+| The pairs that touch, and those that overlap, among 40,000 tiles | 0.9 to 1.3 s |
 | 100,000 small squares well inside a county of 50,000 vertices | 0.3 to 0.8 s |
-| 100,000 points, all on its border | 0.8 to 1.4 s |
+| 100,000 points, all on its border | 0.8 to 1.6 s |
 | 100,000 short lines, all across its border | 1.1 to 1.9 s |
-| 100,000 small squares, all across its border | 1.3 to 2.2 s |
+| 100,000 small squares, all across its border | 1.3 to 2.3 s |
 
 Each of the county's ranges covers both one search of the small shapes, and 100,000 searches of a
 layer that holds the county. A layer of a million parcels takes about 3 s and 1.2 GB to make.
@@ -215,7 +215,8 @@ no geometry with the package. No other GIS tool has been compared.
 - Reordering the pieces changes nothing, and copies stretched over all of `Int` have the same table.
 - After random changes, a layer's three questions are compared with `relate` on each pair, for all
   ten relations. That's done for small, many-piece and huge shapes, and so is the layer's comparison
-  of a single pair. test/layers.stet checks the answers and times of the jobs above.
+  of a single pair. test/layers.stet checks the answers of the large jobs above, apart from those on
+  the border. slow/timed_layers.stet, which is run by hand, checks them all, and their times.
 , test/large.stet checks the tables of six regular patterns, and one test
   checks the examples of a ragged pair.
 - The work of keeping 1.7 million edges in order is counted. slow/mirrored.stet, which is run by

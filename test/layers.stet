@@ -1,19 +1,21 @@
-// Asks large layers questions whose answers are known. Each job has to take under ten seconds,
-// including making its shapes and layers, and this prints how long it took.
+// Asks large layers questions whose answers are known, and prints how long each job took, including
+// making its shapes and layers. slow/timed_layers.stet runs more jobs, and holds all to ten
+// seconds.
 import relate { InvalidShape, Layer, Point, Relation, Shape }
 
 const count = 100_000
-const time_limit = 10s
+
+pub data Jobs { time_limit: Duration }
 
 data WrongAnswer { job: Text }
 data TooSlow { job: Text, took: Duration }
 
-fn check_job(job: Str, is_right: fn() -> Bool fails InvalidShape) {
+fn Jobs.check_job(self, job: Str, is_right: fn() -> Bool fails InvalidShape) {
   started = Clock.monotonic()
   if not is_right() { fail WrongAnswer { job } }
   took = Clock.monotonic() - started
   Console.print("{job}: {took}")
-  if took > time_limit { fail TooSlow { job, took } }
+  if took > @time_limit { fail TooSlow { job, took } }
 }
 
 fn numbers() -> List<Int> { List.filled_by(count, i => i) }
@@ -55,13 +57,13 @@ fn change_parcel(edit layer: Layer, i: Int) -> List<Int> {
   }
 }
 
-fn check_parcels() {
-  check_job("searches among parcels", () => {
+pub fn Jobs.check_parcels(self) {
+  @check_job("searches among parcels", () => {
     layer = parcels()
     numbers().all(i => layer.search(:contains, house(i)) == [i])
   })
 
-  check_job("changes, each with a search", () => {
+  @check_job("changes, each with a search", () => {
     var layer = parcels()
     numbers().map(i => i * 7919 % count).all(i => {
       expected = change_parcel(edit layer, i)
@@ -69,11 +71,11 @@ fn check_parcels() {
     })
   })
 
-  check_job("a join of houses with parcels", () => {
+  @check_job("a join of houses with parcels", () => {
     Layer(numbers().map(house)).join(:within, parcels()) == numbers().map(i => (i, i))
   })
 
-  check_job("pairs of tiles", () => {
+  @check_job("pairs of tiles", () => {
     tiles = Layer(List.filled_by(40_000, i => square(Point(i % 200 * 10, i / 200 * 10), 10)))
     tiles.pairs(:touches).size == 158_802 and tiles.pairs(:overlaps).is_empty()
   })
@@ -85,8 +87,8 @@ fn county() -> Shape {
 }
 
 // The boxes are in columns of 100, which go down through the county's border.
-fn check_county_boxes() {
-  check_job("four searches of boxes by the county", () => {
+pub fn Jobs.check_county_boxes(self) {
+  @check_job("four searches of boxes by the county", () => {
     boxes = Layer(numbers().map(i => square(Point(i / 100 * 500 + 3, 1014 - i % 100 * 7), 7)))
     shape = county()
     [(Relation.disjoint, 0), (:touches, 1), (:overlaps, 2), (:within, 3)].all(((relation, row)) => {
@@ -96,17 +98,18 @@ fn check_county_boxes() {
 }
 
 // Every one of the small shapes has the relation to the large one.
-fn check_both_ways(
+fn Jobs.check_both_ways(
+  self,
   name: Str,
   relation: Relation,
   large: fn() -> Shape fails InvalidShape,
   small: fn(Int) -> Shape fails InvalidShape,
 ) {
-  check_job("{name}, in one search", () => {
+  @check_job("{name}, in one search", () => {
     Layer(numbers().map(small)).search(relation, large()) == numbers()
   })
 
-  check_job("{name}, in a search each", () => {
+  @check_job("{name}, in a search each", () => {
     layer = Layer([large()])
     numbers().all(i => layer.search(relation.converse, small(i)) == [0])
   })
@@ -127,14 +130,17 @@ fn saw() -> Shape {
 
 fn on_a_tooth(i: Int) -> Point { Point(400_000 + i, 400_000 + i + i % 25_000 * 40) }
 
-fn check_large_shapes() {
-  check_both_ways("points on the border", :touches, county, i => Shape.point(notch(i)))
-  check_both_ways("lines on the border", :crosses, county, i => stroke(notch(i)))
-  check_both_ways("squares on the border", :overlaps, county, i => square(notch(i), 7))
-  check_both_ways("squares on a saw", :overlaps, saw, i => square(on_a_tooth(i), 7))
-  check_both_ways("squares inland", :within, county, inland)
+pub fn Jobs.check_borders(self) {
+  @check_both_ways("points on the border", :touches, county, i => Shape.point(notch(i)))
+  @check_both_ways("lines on the border", :crosses, county, i => stroke(notch(i)))
+  @check_both_ways("squares on the border", :overlaps, county, i => square(notch(i), 7))
+  @check_both_ways("squares on a saw", :overlaps, saw, i => square(on_a_tooth(i), 7))
+}
 
-  check_job("joins and pairs with the county", () => {
+pub fn Jobs.check_inland(self) {
+  @check_both_ways("squares inland", :within, county, inland)
+
+  @check_job("joins and pairs with the county", () => {
     var layer = Layer(numbers().map(inland))
     counties = Layer([county()])
     layer.join(:within, counties) == numbers().map(i => (i, 0))
@@ -146,8 +152,10 @@ fn check_large_shapes() {
 
 fn inland(i: Int) -> Shape { square(Point(9 + i % 400 * 1000, -(i / 400) * 1000), 7) }
 
+// The gate doesn't optimize a script, so this limit only catches a job that has gone quadratic.
 fn main() {
-  check_parcels()
-  check_county_boxes()
-  check_large_shapes()
+  jobs = Jobs { time_limit: 60s }
+  jobs.check_parcels()
+  jobs.check_county_boxes()
+  jobs.check_inland()
 }
