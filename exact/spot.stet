@@ -69,6 +69,34 @@ pub fn Spot.halfway_to(self, other: Spot) -> Spot {
   }
 }
 
+// Whether top / bottom is at most a half below the whole number, or less than a half above it.
+pub spec fn rounds_to(top: Int, bottom: Int, whole: Int) -> Bool {
+  -bottom <= 2 * (top - whole * bottom) < bottom
+}
+
+// Returns the nearest point of the grid, where a half goes up. A spot beyond the Ints may have
+// none.
+pub fn Spot.rounded(self) -> Point? {
+  spec scale = @scale.value()
+  claim if result is some(point) {
+    rounds_to(@x.value(), scale, point.x) and rounds_to(@y.value(), scale, point.y)
+  }
+
+  claim every point: Point {
+    if rounds_to(@x.value(), scale, point.x) and rounds_to(@y.value(), scale, point.y) {
+      result == point
+    }
+  }
+
+  Point(try nearest_int(@x, @scale), try nearest_int(@y, @scale))
+}
+
+fn nearest_int(top: Whole, bottom: Whole) -> Int? {
+  proved require bottom.value() > 0
+
+  top.plus(top).plus(bottom).floor_div(bottom.plus(bottom))
+}
+
 // Returns -1, 0 or 1, in the same order that Points have.
 pub fn Spot.compare(self, other: Spot) -> Int {
   spec right = @x.value() * other.scale.value() - other.x.value() * @scale.value()

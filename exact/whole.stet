@@ -50,6 +50,21 @@ pub fn Whole.times(self, other: Whole) -> Whole {
   :large(@integer().mul(other.integer()))
 }
 
+// Divides, and rounds down. Returns none if that doesn't fit in an Int.
+pub fn Whole.floor_div(self, divisor: Whole) -> Int? {
+  proved require divisor.value() > 0
+  claim if result is some(quotient) {
+    quotient * divisor.value() <= @value() < (quotient + 1) * divisor.value()
+  }
+
+  claim (result is not none)
+    == (Int.min_value() * divisor.value() <= @value() < (Int.max_value() + 1) * divisor.value())
+
+  if self is :small(a) and divisor is :small(b) { return Int.of(a.floor_div(b)) }
+  division = @integer().div_rem_floor(divisor.integer()) else panic("the divisor isn't 0")
+  division.quotient.to_int()
+}
+
 // Returns -1, 0 or 1, as this number is less than, equal to or greater than the other.
 pub fn Whole.compare(self, other: Whole) -> Int {
   claim result == sign_of(@value() - other.value())
