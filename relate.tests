@@ -82,12 +82,12 @@ test related {
   "{rail} + points 3 3", "points 3 3, 4 4"          => "0F1FF00F2 [crosses]"
 }
 
-test "an example is in the middle of a piece of its meeting" {
+test "an example is the middle of a piece of its meeting, rounded if it stays in the meeting" {
   first = Shape.polygon(path("0 0, 6 0, 6 6, 0 6"))
   found = first.relate(Shape.polyline(path("2 3, 10 4")))
   expect "{try found.example(:boundary, :interior)}" == "(6, 7/2)"
   expect "{try found.example(:interior, :interior)}" == "(4, 13/4)"
-  expect "{try found.example(:interior, :exterior)}" == "(3, 25/16)"
+  expect "{try found.example(:interior, :exterior)}" == "(3, 2)"
   expect found.example(:boundary, :boundary) is none
 }
 

@@ -12,7 +12,7 @@ test "the demo describes its map" {
     "school    FF2F11212 [intersects, touches]",
     "  shares a fence with the park",
     "flood     212101212 [intersects, overlaps]",
-    "  reaches the park's edge at (87/10, 10)",
+    "  reaches the park's edge at (9, 10)",
     "A bow tie is refused: the shell of polygon 0 is twisted, goes twice around an area or has no width at (3/2, 3/2)",
   ]
 }

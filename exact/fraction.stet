@@ -36,7 +36,7 @@ pub fn Fraction.to_float(self) -> F64 {
 }
 
 // Edges can cross between the points of the grid, and a thin area may have none of those points
-// inside it, so an example's coordinates are fractions.
+// inside it, so an example's coordinates may be fractions.
 pub data ExactPoint { x: Fraction, y: Fraction }
 
 pub ExactPoint is Shown {

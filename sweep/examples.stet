@@ -2,16 +2,29 @@
 import ../exact/fraction { ExactPoint, exact_point }
 import ../exact/grid { Point, Segment }
 import ../exact/spot { Spot }
+import ../topology/tables { Part }
 import ./marks { Mark }
+import ./parts { part_at }
 import ./sweep { Place }
 
 // This may read every mark, so ask for only a few cells' examples.
 pub fn example_in(place: Place, node: Spot, shapes: [[Mark]]) -> ExactPoint {
-  exact_point(match place {
-    :node => node
-    :edge(segment) => middle_of_edge(node, segment, shapes)
-    :face_above(segment) => middle_of_gap_above(middle_of_edge(node, segment, shapes), shapes)
-  })
+  exact_point(middle_of(place, node, shapes))
+}
+
+// Rounds the cell's example, unless that would take it out of one of the cell's two parts. Rounding
+// can step off a slanted edge or out of a thin face, and two parts may share no whole point at all.
+pub fn rounded_example_in(
+  place: Place,
+  node: Spot,
+  shapes: [[Mark]],
+  parts: [Part; 2],
+) -> ExactPoint {
+  middle = middle_of(place, node, shapes)
+  nearest = middle.rounded() else panic("a bounded cell lies between vertices")
+  is_in_both = middle.compare(Spot(nearest)) == 0
+    or (part_at(nearest, shapes[0]) == parts[0] and part_at(nearest, shapes[1]) == parts[1])
+  exact_point(if is_in_both { Spot(nearest) } else { middle })
 }
 
 // Returns a point of the unbounded face, just left of every vertex.
@@ -19,6 +32,14 @@ pub fn example_outside(shapes: [[Mark]]) -> ExactPoint {
   match shapes.filter_map(marks => marks.first()?.at).min() {
     some(leftmost) => exact_point(Spot(leftmost).moved_by(-1, 0))
     none => exact_point(Spot(Point(0, 0)))
+  }
+}
+
+fn middle_of(place: Place, node: Spot, shapes: [[Mark]]) -> Spot {
+  match place {
+    :node => node
+    :edge(segment) => middle_of_edge(node, segment, shapes)
+    :face_above(segment) => middle_of_gap_above(middle_of_edge(node, segment, shapes), shapes)
   }
 }
 

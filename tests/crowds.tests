@@ -4,7 +4,6 @@ import ../relate { Point, Polygon }
 import ./judge { expect_right_examples, expect_right_table, expect_right_verdict }
 import ./notation { Drawing }
 import ./scribbles { changed_polygon, comb, crowded_drawing, grown_polygon, is_accepted }
-import ./walker { Figure }
 
 const origin = Point(0, 0)
 
@@ -58,5 +57,5 @@ test "combs of 100,000 vertices have true examples" {
   (first, second) = (comb(edit rng, 50_000), comb(edit rng, 50_000))
   found = first.shape().relate(second.shape())
   expect "{found}" == "212111212"
-  expect_right_examples(found, Figure(first), Figure(second))
+  expect_right_examples(found, first, second)
 }

@@ -1,7 +1,8 @@
 // What must stay the same when shapes are drawn differently. Two Tables are only equal if their
 // examples are too.
 import random { Rng }
-import ../relate { Fraction, Part, Point, Polygon, Shape, Table }
+import ../relate { Fraction, Point, Polygon, Shape, Table }
+import ./judge { expect_right_examples, unrounded_examples }
 import ./notation { Drawing, moved, redrawn }
 import ./scribbles { accepted_polygon, random_pair, random_polygon }
 
@@ -119,20 +120,23 @@ fn is_zoomed(huge: Fraction, small: Fraction) -> Bool {
   huge.numerator.mul(small.denominator) == expected.mul(huge.denominator)
 }
 
-test "examples grow with their shapes, up to the ends of the Ints" (seed: u64) {
+test "examples grow with their shapes, up to the ends of the Ints, and are then rounded" (
+  seed: u64,
+) {
   var rng = random.new(seed)
   (first, second) = random_pair(edit rng)
-  small_table = related(first, second)
-  huge_table = related(zoomed(first), zoomed(second))
-  for row in Part.all {
-    for column in Part.all {
-      // This example is always one step from the shapes, whatever their size.
-      if row == :exterior and column == :exterior { continue }
-      small = small_table.example(row, column) else continue
-      huge = try huge_table.example(row, column)
-      expect is_zoomed(huge.x, small.x) and is_zoomed(huge.y, small.y)
-    }
+  (huge_first, huge_second) = (zoomed(first), zoomed(second))
+  huge_table = related(huge_first, huge_second)
+  huge_examples = unrounded_examples(huge_first, huge_second)
+  for parts, small in unrounded_examples(first, second) {
+    // This example is always one step from the shapes, whatever their size.
+    if parts == (:exterior, :exterior) { continue }
+    huge = try huge_examples.get(parts)
+    expect is_zoomed(huge.x, small.x) and is_zoomed(huge.y, small.y)
+    expect huge_table.meets(parts.0, parts.1)
   }
+
+  expect_right_examples(huge_table, huge_first, huge_second)
 }
 
 // The proofs leave these rings out. A path and its mirror image go around equal and opposite areas.

@@ -4,7 +4,7 @@
 // It stops at every vertex and crossing, and asks the definitions about that point, each edge that
 // leaves it, and each wedge between those edges. Every piece of the plane reaches such a stop.
 import big { Integer }
-import ../relate { ExactPoint, InvalidShape, Part, Point, Polygon, Ring }
+import ../relate { ExactPoint, Fraction, InvalidShape, Part, Point, Polygon, Ring }
 import ./notation { Drawing }
 
 data Vector { x: i128, y: i128 }
@@ -46,6 +46,16 @@ pub fn probe_at(point: ExactPoint) -> Probe {
     y.numerator.mul(x.denominator),
     x.denominator.mul(y.denominator),
   )
+}
+
+// Rounds each coordinate to the nearest whole number. A half goes up.
+pub fn rounded(point: ExactPoint) -> Probe { Probe(nearest(point.x), nearest(point.y), whole(1)) }
+
+fn nearest(fraction: Fraction) -> Integer {
+  division =
+    fraction.numerator.div_rem_floor(fraction.denominator) else panic("it has a denominator")
+  goes_up = division.remainder.mul_int(2).compare(fraction.denominator) >= 0
+  division.quotient.add_int(Int(goes_up))
 }
 
 fn Probe.drifted(self, drift: Vector) -> Probe {
@@ -185,7 +195,7 @@ fn stops(edges: [Edge]) -> List<Probe> {
   found
 }
 
-fn is_same_point(a: Probe, b: Probe) -> Bool {
+pub fn is_same_point(a: Probe, b: Probe) -> Bool {
   a.place == b.place
     and a.x.mul(b.scale) == b.x.mul(a.scale)
     and a.y.mul(b.scale) == b.y.mul(a.scale)

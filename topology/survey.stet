@@ -1,5 +1,5 @@
 // Fills in the table from the cells of a sweep.
-import ../sweep/examples { example_in, example_outside }
+import ../sweep/examples { example_outside, rounded_example_in }
 import ../sweep/marks { Mark, compare_marks, is_all_area }
 import ../sweep/sweep { Place, visit_cells }
 import ../exact/spot { Spot }
@@ -38,7 +38,7 @@ pub proof fn areas_touch_only_at_their_boundaries(first: [Mark], second: [Mark])
   claim if survey(first, second) returns found { not touches_inside(found) }
 }
 
-// Each meeting's example is in the first of its largest kind of cell.
+// Each meeting's example is from the first of its largest kind of cell.
 fn swept_table(first: [Mark], second: [Mark]) -> Table {
   claim if is_all_area(first) and is_all_area(second) { not touches_inside(result) }
 
@@ -56,7 +56,8 @@ fn swept_table(first: [Mark], second: [Mark]) -> Table {
     }
 
     Witness { place, node } = try witnesses[Int(row)][Int(column)]
-    Meeting { dimension: dimension_of(place), example: example_in(place, node, shapes) }
+    example = rounded_example_in(place, node, shapes, [row, column])
+    Meeting { dimension: dimension_of(place), example }
   })
 
   // A polygon has area beside all of its boundary, so that can't enter another one by itself.

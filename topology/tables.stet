@@ -49,7 +49,8 @@ pub fn Table.dimension(self, first: Part, second: Part) -> Dimension {
   @rows[Int(first)][Int(second)]?.dimension else :nothing
 }
 
-// Returns a point that's in both parts, if they meet.
+// Returns a point that's in both parts, if they meet. It's rounded to whole coordinates, unless
+// that would take it out of either part.
 pub fn Table.example(self, first: Part, second: Part) -> ExactPoint? {
   claim (result is none) == (@dimension(first, second) == :nothing)
 
