@@ -18,17 +18,19 @@ data Spoke { edge: Segment, is_on_left: Bool, gain: Int }
 // This may read every mark. They have to be sorted.
 pub fn part_at(point: Point, marks: [Mark]) -> Part {
   var cover = Cover.of_face(0), depth = 0, spokes = List<Spoke>()
-  for mark in marks {
-    if mark.at > point { break }
+  var unread = marks
+  while unread.first() is some(mark) and mark.at <= point {
+    copies = leading_copies(unread)
+    unread = unread[copies..]
     if mark.other_end < point { continue }
     edge = Segment(mark.at, mark.other_end)
-    gain = depth_gain(mark.role)
+    gain = copies * depth_gain(mark.role)
     side = edge.side_of(point)
     if side > 0 { depth += gain }
     if side != 0 { continue }
     match mark.role {
       :lone_point => cover.is_lone_point = true
-      :line_end => cover.line_ends += 1
+      :line_end => cover.line_ends += copies
       :line => cover.is_on_line = true
       :floor | :ceiling => {
         if point < edge.end { spokes.push(Spoke { edge, is_on_left: false, gain }) }
@@ -39,6 +41,14 @@ pub fn part_at(point: Point, marks: [Mark]) -> Part {
 
   (min_depth, max_depth) = depths_around(depth, spokes)
   Cover { ..cover, min_depth, max_depth }.part()
+}
+
+// Counts at least half of the copies of the first mark. A sweep spends almost nothing on a repeated
+// point, so reading each copy again for each example would take several times as long as that.
+fn leading_copies(marks: [Mark]) -> Size {
+  var copies = 1
+  while marks.get(2 * copies - 1) is some(later) and later == marks[0] { copies *= 2 }
+  copies
 }
 
 // Goes once around the point from just below it, and returns the least and the greatest depth.

@@ -27,6 +27,16 @@ test part_at_origin {
   "{left_half} + {top_right} + polygon 0 0, 0 -1, 9 -1" => :boundary
 }
 
+test "each copy of a repeated piece counts" {
+  copies = each(1..20)
+  lines = "line 0 0, 3 1 + ".repeat(copies)
+  expect part_at_origin("{lines} empty") == if copies % 2 == 1 { :boundary } else { :interior }
+
+  // Their floors are all different, and their ceilings are the same.
+  below = List.filled_by(copies, i => "polygon -1 -1, 1 -1, -1 {-2 - i}").join(" + ")
+  expect part_at_origin(below) == :exterior
+}
+
 fn expect_right_parts(drawn: Drawing, size: Int) {
   (marks, figure) = (drawn.marks(), Figure(drawn))
   for x in 0..=size {
