@@ -15,6 +15,8 @@ pub Fraction is Shown {
 }
 
 fn lowest_terms(numerator: Integer, denominator: Integer) -> Fraction {
+  // Most examples are whole, and dividing is much of the work of comparing two small shapes.
+  if denominator.to_int() == 1 { return Fraction { numerator, denominator } }
   common = numerator.magnitude.gcd(denominator.magnitude).to_integer()
   Fraction { numerator: quotient(numerator, common), denominator: quotient(denominator, common) }
 }
