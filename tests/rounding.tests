@@ -102,3 +102,9 @@ test example_of {
   "line 0 0, 6 3 + points 3 2", :interior, "empty", :exterior                           => "(3, 2)"
   "{unit_square} + polygon 1 0, 2 0, 2 2, 0 2, 0 1, 1 1", :interior, "empty", :exterior => "(1, 1)"
 }
+
+test "even in roomy rectangles, an example isn't rounded onto a wall" {
+  found = box(-2, 3, 8, 10).relate(box(-5, 0, 0, 8))
+  expect shown(found, :exterior, :interior) == "(-5/2, 4)"
+  expect shown(found, :interior, :interior) == "(-1, 6)"
+}
