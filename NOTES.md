@@ -6,6 +6,8 @@
   point at all: a unit square's interior, or two lines that cross at (1/2, 1/2). The ticket doesn't
   name rule 2, so the rule is kept, and just those examples are still fractions. A caller who needs
   a whole point there, and accepts one that's only near the meeting, would need a new call.
+- Where the nearest whole point is outside a part, should another one be tried? The ticket only names
+  the nearest, so none is, even if there's one next to it.
 
 ## Rules that must always hold
 1. The table is exact, however large the coordinates are and however near the miss.
@@ -35,12 +37,7 @@
 - If several pieces are at fault, the refusal names the first. Polylines come before polygons, and a
   polygon's shell, then each hole, comes before how the holes are placed.
 - Holes that touch may split a polygon's interior into pieces.
-- A table's example starts in the middle of the largest kind of piece in its meeting. Each coordinate
-  is then rounded exactly to the nearest whole number, and a half goes up.
-- If the rounded point isn't in both parts, neither coordinate is rounded, and no other whole point
-  is tried. If it is in both, it's used even where it's on a stray line or point of the meeting.
-- A refusal's point is never rounded.
-- The example for the two exteriors is one step left of the leftmost vertex, or (0, 0) if there's
-  none.
+- A rounded example that's in both parts is used even if it has landed on a stray line or point of
+  its meeting, away from the larger piece that it came from.
 - A copy of a layer is a layer of its own. It keeps the members and the numbers used so far, and the
   two then give out numbers separately.

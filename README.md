@@ -2,8 +2,8 @@
 
 Decides whether points, lines and polygons touch, cross, overlap or contain one another, from one
 exact table of how their interiors, boundaries and exteriors meet. GIS tools call that table DE-9IM.
-A coordinate may be any `Int`, and nothing is ever rounded. A [layer](#layers) asks the same of many
-shapes at once.
+A coordinate may be any `Int`, and the table is always exact. A [layer](#layers) asks the same of
+many shapes at once.
 
 Add it to your project with `stet add PATH/TO/THIS/FOLDER local/relate`, and then:
 
@@ -64,10 +64,6 @@ an `InvalidShape`, which prints what's wrong and where, for:
 | `transposed()` | The table for `second.relate(first)` |
 | `"{found}"` | The nine dimensions, row by row, as `F`, `0`, `1` or `2` |
 
-Edges can cross between the points of the grid, so an example's `x` and `y` are exact fractions.
-Each has a `numerator`, a `denominator`, `to_float()` and `to_int()`. An example's `to_point()`
-returns a `Point` if it's on the grid.
-
 | Relation | It holds when |
 |-|-|
 | `:equals` | Neither shape has a point outside the other |
@@ -77,6 +73,28 @@ returns a `Point` if it's on the grid.
 | `:contains`, `:within` | The same, and their interiors meet |
 | `:overlaps` | Each is partly outside the other, and both have the dimension of their interiors' meeting |
 | `:crosses` | Each is partly outside the other, and their interiors meet in a lower dimension than one has |
+
+## Example points
+
+An example always lies in both of its parts. It's chosen in three steps:
+
+1. The shapes cut the plane into points, lines and areas. Of the largest kind in the meeting, take
+   the first from the left, and a point in the middle of it.
+2. Round each coordinate to the nearest whole number. A half goes up, so 15/2 becomes 8, and -5/2
+   becomes -2.
+3. If the rounded point is in both parts, it's the example. Otherwise the example is the point from
+   step 1, with neither coordinate rounded.
+
+The example for the two exteriors is one step left of the leftmost vertex, or (0, 0) if there's
+none.
+
+So **an example may still be a fraction.** The road above meets the field's edge only at (6, 7/2),
+and a unit square has no whole point inside it. It also happens where rounding would step off a
+slanted line, out of a thin area or onto a wall, even if the meeting has a whole point elsewhere.
+
+An example's `to_point()` returns a `Point`, or none if it's a fraction or lies beyond the `Int`s.
+Its `x` and `y` each have a `numerator`, a `denominator`, `to_float()` and `to_int()`. The point in
+a refusal is never rounded.
 
 ## Layers
 
@@ -182,7 +200,8 @@ These are proved, for every call that returns:
   dimension read from that table. A table never says two of disjoint, touches, crosses, overlaps and
   contains (or within), and never says that a shape is within another whose exterior it meets.
 - The arithmetic is exact at any size for which side of a line a point is on, whether it's on an
-  edge, where two lines cross, the point halfway between two, and which of two comes first.
+  edge, where two lines cross, the point halfway between two, which of two comes first, and which
+  whole point is nearest, with a half going up.
 
 So are these, of a layer:
 
@@ -202,14 +221,15 @@ table has a meeting of the boundaries and none of the interiors. If a bug in the
 same check, with no proof.
 
 The rest is only tested. That includes that the sweep fills in the right table, that `dimension` and
-the printed form read the right cell of it, that examples lie in their parts, which polygons are
-refused, and that nothing panics. The tests use cases worked by hand, and two slow models that share
-no geometry with the package. No other GIS tool has been compared.
+the printed form read the right cell of it, that examples lie in their parts, which of them are
+rounded, which polygons are refused, and that nothing panics. The tests use cases worked by hand,
+and two slow models that share no geometry with the package. No other GIS tool has been compared.
 
 - Tables, relations, examples and refusals are compared with a model for three kinds of random
   shape: small ones, ones with up to 12 pieces or dozens of holes, and huge ones that miss by one
   unit, up to the ends of `Int`. Some have spikes, bridges and cuts. A refusal's message has to name
-  a fault that the model finds at its point.
+  a fault that the model finds at its point. An example has to be rounded just when the model finds
+  the rounded point in both parts.
 - For small and many-piece shapes, so is every node, edge and face that the sweep finds, with each
   shape swept as the first.
 - Reordering the pieces changes nothing, and copies stretched over all of `Int` have the same table.
@@ -217,7 +237,7 @@ no geometry with the package. No other GIS tool has been compared.
   ten relations. That's done for small, many-piece and huge shapes, and so is the layer's comparison
   of a single pair. test/layers.stet checks the answers of the large jobs above, apart from those on
   the border. slow/timed_layers.stet, which is run by hand, checks them all, and their times.
-, test/large.stet checks the tables of six regular patterns, and one test
+- At 100,000 vertices, test/large.stet checks the tables of six regular patterns, and one test
   checks the examples of a ragged pair.
 - The work of keeping 1.7 million edges in order is counted. slow/mirrored.stet, which is run by
   hand, times shapes of four million lines.
