@@ -184,21 +184,25 @@ This input is slower:
 
 ## What's proved, and what's tested
 
+**That a table is right, and that a layer finds the right members, are only tested.** What's proved
+is the laws that the answers keep, and the arithmetic under them.
+
 These are proved, for every call that returns:
 
-- Swapping the shapes transposes the table, examples included, and turns each relation into its
-  converse. That's because a pair is always swept in one order.
-- Adding a vertex along an edge, reversing a polyline or a ring, or starting a ring at its next
-  vertex gives the very same shape, and so the same tables and examples, or else the very same
-  refusal. This leaves out reversing a ring whose signed area is 0, such as an even figure of eight.
-  That such a ring is refused, and in the same words both ways, is only tested.
-- However a shape is made, it has every point, polyline, shell and hole that it was given, reduced
-  to their corners, and nothing else. A polyline is refused exactly when it has no length, and
-  `Shape.polygon` refuses just what `Shape(polygons: […])` does, in the same words.
-- A polyline's corners trace just the points of the grid that it did. So do a ring's, if it has any.
-- Given a table, each named relation holds exactly when the rule above says, with each shape's
-  dimension read from that table. A table never says two of disjoint, touches, crosses, overlaps and
-  contains (or within), and never says that a shape is within another whose exterior it meets.
+- Swapping the shapes transposes the table, examples included, and turns each relation around, so
+  that contains becomes within.
+- Adding a vertex along an edge, reversing a polyline or a ring, or starting a ring at another
+  vertex changes no table, example or refusal. One case is only tested: reversing a ring whose
+  clockwise and counterclockwise areas cancel, such as an even figure of eight. It's refused in the
+  same words both ways.
+- A shape has every point, polyline, shell and hole that it was given, and nothing else. It drops
+  repeated vertices and those along a straight edge, which never changes the whole points that a
+  polyline or a ring passes through.
+- A polyline is refused exactly when it has no length. `Shape.polygon` refuses just what
+  `Shape(polygons: […])` does, in the same words.
+- Given a table, each named relation holds exactly when its rule under [Tables](#tables) says. A
+  table never says two of disjoint, touches, crosses, overlaps and contains (or within), and never
+  says that a shape is within another whose exterior it meets.
 - The arithmetic is exact at any size for which side of a line a point is on, whether it's on an
   edge, where two lines cross, the point halfway between two, which of two comes first, and which
   whole point is nearest, with a half going up.
@@ -207,23 +211,27 @@ So are these, of a layer:
 
 - A number stays with its member until that's removed, and is never given out again. Each change
   affects only its own number, and one to a number that isn't there changes nothing.
-- After any changes, its index has each present member once, under that member's box.
+- After any changes, the index that it searches has each present member once, and no other.
 - Each answer is in order, lists nothing twice, and names only present members. `pairs` never pairs
-  a member with itself, and keeps to the rule above on which orders to give.
-- A member or a pair is listed exactly when the layer's own comparison finds the relation, unless
-  one shape is in a box that the other was found not to reach. Then it may be taken as disjoint.
-  That this comparison agrees with `relate`, that a shape's box is around it, and which boxes a shape
-  reaches are only tested.
+  a member with itself, and puts the lower number first for the six relations that have no order.
+- When it compares two shapes, it lists the match exactly if it finds the relation. It takes those
+  that it passes over as disjoint. That it compares them rightly, and passes over only shapes that
+  really are disjoint, is only tested.
 
-One rule is checked on every call. Two shapes of polygons alone are said to touch exactly when their
-table has a meeting of the boundaries and none of the interiors. If a bug in the sweep broke that,
-`relate` would panic. It's proved that no such pair gets past the check. A layer's sweeps make the
-same check, with no proof.
+One rule is checked on every call: two shapes of polygons alone are said to touch exactly when their
+table shows that their boundaries meet and their interiors don't. It's proved that `relate` would
+panic before it returned a table that broke this. A layer makes the same check, with no proof.
 
-The rest is only tested. That includes that the sweep fills in the right table, that `dimension` and
-the printed form read the right cell of it, that examples lie in their parts, which of them are
-rounded, which polygons are refused, and that nothing panics. The tests use cases worked by hand,
-and two slow models that share no geometry with the package. No other GIS tool has been compared.
+The rest is only tested. That includes:
+
+- that `dimension` and the printed table read the right cell
+- that examples lie in their parts, and which of them are rounded
+- turning an exact point into the fraction, `Point` or float that you read
+- which polygons are refused
+- that nothing panics, and how long anything takes
+
+The tests use cases worked by hand, and two slow models that share no geometry with the package. No
+other GIS tool has been compared.
 
 - Tables, relations, examples and refusals are compared with a model for three kinds of random
   shape: small ones, ones with up to 12 pieces or dozens of holes, and huge ones that miss by one
