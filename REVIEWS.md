@@ -60,3 +60,70 @@ These do what README.md or NOTES.md says, but could hurt a user.
 - **Is testing enough for the main promises?** That a table is right, and that a layer agrees with
   `relate`, aren't proved. A layer that took every member as disjoint would meet its claims. The
   trials above found no fault in either.
+
+## 2027-01-08, a second review, of commit b892a7f
+
+Three more inputs take a layer minutes. No wrong answer or panic was seen. The code hasn't changed
+since the review above, so its bugs and questions still stand.
+
+### Tried
+All from separate programs that import the package, made by `stet build`. The machine is noisy.
+
+- 3,000 pairs whose tables are known from bitmaps, drawn as up to hundreds of boxes and triangles,
+  some sheared out to 62-bit coordinates. Every table was right. Each of the 16,030 examples was in
+  both parts, and was the one from before the ticket (commit 7d3c050), rounded just where that fits.
+- The ticket's limit of half as long again, against that commit, on 30 kinds of small and large
+  pair. The worst took 1.42 times as long.
+- 9,000 questions cut from 18 kinds of long shape, such as meshes, random walks and a Hilbert curve,
+  half of them sheared to huge coordinates. `search` and `join` agreed with `relate` for all ten
+  relations. The same kinds were timed at 10,000 to 65,000 vertices.
+- An index 252 boxes deep, read and copied by four tasks; two million rounds of removing and adding;
+  a member replaced by itself; empty members beside the lowest point; empty rings and polylines; and
+  `stet release` of a caller. All worked.
+
+### Bugs
+**1. Where x has a much wider range than y, a search by a level strip is slow, however few members
+it reaches.** A timeline is like that, with milliseconds along x and a lane for each row.
+
+- Input: a layer of 100,000 events, where event i is the point (300000i, 10(7919i mod 10000) + 5),
+  and a layer of 10,000 lanes, where lane j is the box (-1, 10j) to (30000000000, 10j + 10). Both
+  count from 0. Call `events.join(:within, lanes)`.
+- Right: 100,000 pairs, in about a second. Each lane reaches ten events, and README says that a
+  layer "passes over the members whose bounding boxes the question doesn't reach". No shape is large
+  and no boxes overlap or have ragged ends, so it isn't in README's list of slow input.
+- Seen: 100,000 pairs, after **191 s**. With events 300 apart, and lanes shortened to match, it
+  takes 33 s, and with them 1 apart, 1 s. Adding 90,000 unrelated points to `lanes` brings the 191 s
+  down to 0.4 s, and searching `lanes` by each event takes 0.3 s.
+
+**2. A small square well inside a union of overlapping discs takes half a second.** That's a plain
+way to draw the land within some distance of a route.
+
+- Input: one member, of 1,500 polygons. Polygon k, from 0, has the 32 vertices (5000 cos(2πi/32),
+  5000 sin(2πi/32)), rounded, and moved by (20k, 3000 sin(k/100)), rounded. Call
+  `join(:contains, …)` with the 500 boxes (60j, 0) to (60j + 50, 50), for j from 0.
+- Right: 500 pairs, within seconds. README lists overlapping pieces as slower, but says that "a
+  search among 25,000 takes about 1.5 ms". These squares are all far from the shape's boundary.
+- Seen: 500 pairs, after **278 s**. One search by the box with j = 250 takes 0.58 s. `relate` is
+  slower still, at 2.7 s a pair.
+
+**3. A point on the edge of a wavy comb takes a layer longer than `relate`.** It's like bug 1 of the
+review above, but this is one simple ring that doesn't wind around anything.
+
+- Input: row k, for k from 0 to 999, has the vertices (1000i, 3000 sin(i/3) + 20k), rounded, for i
+  from 0 to 49, and backward if k is odd. The one member's shell is the rows in order, and then
+  (-50, 19980) and (-50, 0). Call `join(:intersects, …)` with 2,174 points: every 23rd vertex of the
+  rows.
+- Right: 2,174 pairs, within seconds. README says that a layer "reads only the part of a large shape
+  that's near a small one", and gives 1.6 s for 100,000 points on a border of this size.
+- Seen: 2,174 pairs, after **199 s**. Calling `relate` on every pair takes 124 s. Moved up by 5, off
+  the edge, the same points take 1.1 s.
+
+### For the owner to decide
+README.md's section on speed covers these, but they could hurt a user.
+
+- **Should `relate` answer quickly when two shapes are far apart?** A track of 500 laps, whose
+  vertex i of 50,000 is at radius 6200 + (i² mod 401) and angle 0.0631i, takes 14 s to be found
+  disjoint from the point (1000000, 1000000). A layer takes under 0.1 s, including making it.
+- **Is it all right that checking a contour map compares every pair?** Take 1,000 closed polylines,
+  where the kth is a circle of radius 1000k around (0, 0), with 500 edges. `pairs(:intersects)`
+  takes 94 s to find nothing.
