@@ -1,13 +1,7 @@
 # Notes
 
 ## Open questions about the spec
-- Should an example be rounded even where that takes it out of its parts? The ticket "Give example
-  points whole coordinates" rounds them all, but rule 2 forbids that, and some meetings have no whole
-  point at all: a unit square's interior, or two lines that cross at (1/2, 1/2). The ticket doesn't
-  name rule 2, so the rule is kept, and just those examples are still fractions. A caller who needs
-  a whole point there, and accepts one that's only near the meeting, would need a new call.
-- Where the nearest whole point is outside a part, should another one be tried? The ticket only names
-  the nearest, so none is, even if there's one next to it.
+None.
 
 ## Rules that must always hold
 1. The table is exact, however large the coordinates are and however near the miss.
@@ -26,7 +20,8 @@
 - A polygon is refused for an edge with none of its area beside it. That covers two holes side by
   side, a hole that's flush with the shell, a cut through a hole, a spike and a bridge.
 - A shape may mix points, polylines and polygons, which may overlap. It's their union.
-- The boundary of polylines is where an odd number of their ends meet.
+- The boundary of polylines is where an odd number of their ends meet. So a polyline that's listed
+  twice has none.
 - A shape may be empty. It's disjoint from every shape, equals only an empty one, and is never
   within or covered by anything.
 - A shape that mixes kinds has the dimension of its largest kind, for `crosses` and `overlaps`.
@@ -37,7 +32,13 @@
 - If several pieces are at fault, the refusal names the first. Polylines come before polygons, and a
   polygon's shell, then each hole, comes before how the holes are placed.
 - Holes that touch may split a polygon's interior into pieces.
+- Rule 2 outranks rounding, so an example stays a fraction where rounding would take it out of a
+  part. No other whole point is tried, and no call gives a whole point that's only near the meeting.
 - A rounded example that's in both parts is used even if it has landed on a stray line or point of
   its meeting, away from the larger piece that it came from.
 - A copy of a layer is a layer of its own. It keeps the members and the numbers used so far, and the
   two then give out numbers separately.
+- Three inputs may be slow, so long as README.md names each: thousands of members piled in one
+  place, the pairs among many nested contour lines, and comparing two shapes, however far apart,
+  when one crosses itself very often.
+- Tests are enough for rules 1 and 7, so long as README.md says that they aren't proved.
