@@ -1,6 +1,7 @@
 // Each job on a large layer has to take under ten seconds. That needs an optimized build, so the
 // gate doesn't run this:
 // `stet build slow/timed_layers.stet -o tmp/timed_layers && tmp/timed_layers`.
+import ../test/awkward_layers { check_awkward_layers }
 import ../test/layers { Jobs }
 
 fn main() {
@@ -9,4 +10,5 @@ fn main() {
   jobs.check_county_boxes()
   jobs.check_inland()
   jobs.check_borders()
+  check_awkward_layers(jobs)
 }

@@ -7,10 +7,10 @@ const count = 100_000
 
 pub data Jobs { time_limit: Duration }
 
-data WrongAnswer { job: Text }
-data TooSlow { job: Text, took: Duration }
+pub data WrongAnswer { job: Text }
+pub data TooSlow { job: Text, took: Duration }
 
-fn Jobs.check_job(self, job: Str, is_right: fn() -> Bool fails InvalidShape) {
+pub fn Jobs.check_job(self, job: Str, is_right: fn() -> Bool fails InvalidShape) {
   started = Clock.monotonic()
   if not is_right() { fail WrongAnswer { job } }
   took = Clock.monotonic() - started
