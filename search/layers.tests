@@ -1,4 +1,5 @@
-// These answers were worked out by hand.
+// The answers in these tests were worked out by hand.
+import random { Rng }
 import ../exact/grid { Point }
 import ../tests/notation { rectangle }
 
@@ -99,4 +100,47 @@ test "empty members equal each other, and meet nothing even at the ends of Int" 
   expect layer.pairs(:equals) == [(0, 2)]
   expect layer.pairs(:disjoint) == [(0, 1), (0, 2), (1, 2)]
   expect layer.search(:covered_by, corner) == [1]
+}
+
+test "empty members aren't mistaken for the lowest point" {
+  layer = Layer([Shape(), point(low, low), Shape(), point(low, low)])
+  expect layer.pairs(:equals) == [(0, 2), (1, 3)]
+  expect layer.pairs(:intersects) == [(1, 3)]
+  expect layer.pairs(:disjoint) == [(0, 1), (0, 2), (0, 3), (1, 2), (2, 3)]
+}
+
+// The box around a shape's vertices, which an empty shape doesn't have.
+fn box_around(shape: Shape) -> Bounds? {
+  var found = Bounds((try shape.marks.first()).at)
+  for mark in shape.marks { found = found.union(Bounds(mark.at)) }
+  found
+}
+
+fn share_a_box(a: Shape, b: Shape) -> Bool {
+  box_around(a) is some(first) and box_around(b) is some(second) and first.meets(second)
+}
+
+fn shape_at_the_ends(edit rng: Rng) -> Shape {
+  ends = [low, 0, high]
+  Shape(points: List.filled_by(rng.below(3), _ => Point(ends[rng.below(3)], ends[rng.below(3)])))
+}
+
+test "a question only looks at members that it finds, or whose boxes meet its own" (seed: u64) {
+  var rng = random.new(seed), layer = Layer(List.filled_by(12, _ => shape_at_the_ends(edit rng)))
+  for _ in 0..6 {
+    _ = layer.replace(rng.below(12), shape_at_the_ends(edit rng))
+  }
+
+  question = shape_at_the_ends(edit rng)
+  for relation in Relation.all.filter(relation => relation != :disjoint) {
+    var looked_at = List<Int>()
+    found = layer.matches(relation, Prepared(question), number => {
+      looked_at.push(number)
+      true
+    })
+
+    for number in looked_at {
+      expect found.has(number) or share_a_box(layer.members[number].shape, question)
+    }
+  }
 }
