@@ -8,14 +8,21 @@ import ../exact/bounds { Bounds }
 pub type Layer {
   members: Map<Int, Prepared> = Map(),
   boxes: BoxTree = BoxTree(),
+  empties: Set<Int> = Set(),  // These members have no box.
   next_number: Int = 0,
 }
   claim @next_number >= 0
   claim every number, _ in @members { 0 <= number < @next_number }
 
-  // The tree has each member once, under the bounds that it has now, and nothing else.
-  claim every number: Int { @boxes.count(number) == Int(@members.has(number)) }
-  claim every number, member in @members { @boxes.has(Entry { bounds: member.bounds, number }) }
+  // Each member is listed once, under the bounds that it has now or as empty, and nothing else is.
+  claim every number: Int {
+    @boxes.count(number) + Int(@empties.has(number)) == Int(@members.has(number))
+  }
+
+  claim every number, member in @members {
+    @empties.has(number) == member.is_empty()
+      and if member.bounds is some(bounds) { @boxes.has(Entry { bounds, number }) }
+  }
 
   // A number that has been given out stays used, and once its member is gone it never has another.
   claim every pub method {
@@ -82,7 +89,11 @@ pub fn Layer.remove(edit self, number: Int) -> Shape? {
   claim @differs_only_at(old self, number) and @next_number == old @next_number
 
   member = try @members.swap_remove(number)
-  @boxes.remove(Entry { bounds: member.bounds, number })
+  match member.bounds {
+    some(bounds) => @boxes.remove(Entry { bounds, number })
+    none => _ = @empties.swap_remove(number)
+  }
+
   member.shape
 }
 
@@ -90,7 +101,11 @@ fn Layer.put(edit self, number: Int, take shape: Shape) {
   proved require 0 <= number < @next_number and not @members.has(number)
 
   member = Prepared(shape)
-  @boxes.insert(Entry { bounds: member.bounds, number })
+  match member.bounds {
+    some(bounds) => @boxes.insert(Entry { bounds, number })
+    none => _ = @empties.add(number)
+  }
+
   @members.put(number, member)
 }
 
@@ -104,7 +119,8 @@ spec fn is_verdict(
 ) -> Bool {
   is_listed == member.contact(question).holds(relation)
     or (is_listed == (relation == :disjoint)
-      and any box: Bounds { box.encloses(member.bounds) and not question.reaches(box) })
+      and member.bounds is some(bounds)
+      and any box: Bounds { box.encloses(bounds) and not question.reaches(box) })
 }
 
 // Returns the numbers of the members that have the relation to the shape, in ascending order. So
@@ -251,7 +267,13 @@ fn Layer.near_matches(
     if is_wanted(number) { is_verdict(result.has(number), member, relation, question) }
   }
 
-  near = @boxes.find(box => question.reaches(box))
+  // Empty shapes equal each other, and are disjoint from everything.
+  near = if relation == :equals and question.is_empty() {
+    @empties.keys()
+  } else {
+    @boxes.find(box => question.reaches(box))
+  }
+
   near.filter(number => is_wanted(number) and @members[number].contact(question).holds(relation))
 }
 

@@ -14,7 +14,7 @@ import ./chains { Chain, chains_of }
 
 pub type Prepared {
   pub readonly shape: Shape,
-  pub readonly bounds: Bounds,
+  pub readonly bounds: Bounds?,  // An empty shape has none.
   dimension: Dimension,
   pieces: List<Piece>,
   boxes: BoxTree,  // Its numbers are positions in `pieces`.
@@ -43,9 +43,6 @@ table dimension_of(role: Role) -> Dimension {
   :floor or :ceiling => :area
 }
 
-// Empty shapes equal each other, so they all get this box, where a search by one finds the rest.
-const nowhere = Bounds(Point(Int.min_value(), Int.min_value()))
-
 pub fn Prepared.new(take shape: Shape) -> Prepared {
   claim identical(result.shape, old shape)
 
@@ -57,12 +54,14 @@ pub fn Prepared.new(take shape: Shape) -> Prepared {
   }
 
   for number, piece in pieces { boxes.insert(Entry { bounds: piece.bounds(), number }) }
-  Prepared { shape, bounds: boxes.bounds() else nowhere, dimension, pieces, boxes }
+  Prepared { shape, bounds: boxes.bounds(), dimension, pieces, boxes }
 }
 
-// If this is false, then the only relation between this shape and one in the box is `disjoint`.
+pub fn Prepared.is_empty(self) -> Bool { @bounds is none }
+
+// Whether this shape has a point in the box.
 pub fn Prepared.reaches(self, box: Bounds) -> Bool {
-  @bounds.meets(box) and (@pieces.is_empty() or @locate(box) != :outside)
+  @bounds is some(bounds) and bounds.meets(box) and @locate(box) != :outside
 }
 
 // A box is inside or outside if none of the shape's edges or points is in it, even on its border.
@@ -105,14 +104,14 @@ pub fn Prepared.contact_by_trimming(self, large: Prepared) -> Contact {
 
 // Returns the contact if this shape's box is all inside the other shape, or all outside it.
 fn Prepared.contact_by_bounds(self, other: Prepared) -> Contact? {
-  location = other.locate(@bounds)
+  location = if @bounds is some(bounds) { other.locate(bounds) } else { :outside }
   if location == :mixed { return none }
-  common = if location == :inside { @dimension } else { :nothing }
+  is_inside = location == :inside
   Contact {
-    shapes_meet: common != :nothing,
-    common,
-    first: Party { dimension: @dimension, sticks_out: @dimension != common },
-    second: Party { dimension: other.dimension, sticks_out: other.dimension != :nothing },
+    shapes_meet: is_inside,
+    common: if is_inside { @dimension } else { :nothing },
+    first: Party { dimension: @dimension, sticks_out: not is_inside and not @is_empty() },
+    second: Party { dimension: other.dimension, sticks_out: not other.is_empty() },
   }
 }
 
@@ -129,4 +128,6 @@ fn Prepared.marks_near(self, other: Prepared) -> List<Mark> {
   marks
 }
 
-fn Prepared.may_reach(self, hull: Hull) -> Bool { hull.may_meet(@bounds) and @reaches(hull.bounds) }
+fn Prepared.may_reach(self, hull: Hull) -> Bool {
+  @bounds is some(bounds) and hull.may_meet(bounds) and @reaches(hull.bounds)
+}

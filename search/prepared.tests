@@ -3,7 +3,7 @@ import ../tests/notation { drawing, rectangle }
 fn prepared(shape: Str) -> Prepared { Prepared(drawing(shape).shape()) }
 
 fn location(shape: Str, box: Str) -> Location {
-  prepared(shape).locate(prepared("points {box}").bounds)
+  prepared(shape).locate(prepared("points {box}").bounds else panic("a box has corners"))
 }
 
 const frame = "polygon 0 0, 12 0, 12 12, 0 12; 4 4, 8 4, 8 8, 4 8"
