@@ -45,3 +45,45 @@ test "a search among tiles and a few huge boxes tests only a few boxes" {
     expect found.size == 6 and tested < 100
   }
 }
+
+fn tests_to_find(tree: BoxTree, window: Bounds, expected: Int) -> Int {
+  var tested = 0
+  found = tree.find(box => {
+    tested += 1
+    box.meets(window)
+  })
+
+  expect found.size == expected
+  tested
+}
+
+// There are 1,024 points, each in a row and a column of its own. If the tree favors neither axis, a
+// strip crosses about 32 of its smallest branches.
+test "a thin strip tests few boxes, whatever the units and the order of the edits" (seed: u64) {
+  var rng = random.new(seed), rows = List.filled_by(1024, i => i), tree = BoxTree()
+  rng.shuffle(edit rows)
+  (across, up) = (1 << rng.below(50), 1 << rng.below(50))
+  entries = List.filled_by(2048, number => {
+    Entry { bounds: Bounds(Point(number * across, rows[number % 1024] * up)), number }
+  })
+
+  // The earlier half may come first, and be removed bit by bit, as on a timeline that scrolls.
+  var (earlier, later) = (copy entries[..1024 * rng.below(2)], copy entries[1024..])
+  match rng.below(3) {
+    0 => later.reverse()
+    1 => rng.shuffle(edit later)
+    else => {}
+  }
+
+  for entry in earlier { tree.insert(entry) }
+  for i, entry in later {
+    tree.insert(entry)
+    if earlier.get(i) is some(oldest) { tree.remove(oldest) }
+  }
+
+  for entry in later[..40] {
+    row = Bounds { ..entry.bounds, left: Int.min_value(), right: Int.max_value() }
+    column = Bounds { ..entry.bounds, bottom: Int.min_value(), top: Int.max_value() }
+    expect tests_to_find(tree, row, 1) < 400 and tests_to_find(tree, column, 1) < 400
+  }
+}
