@@ -1,8 +1,9 @@
 // Finds the boxes that are near something, without looking at the rest.
 //
-// It's a crit-bit tree, whose key is the bits of a box's four sides, taken in turn from the
-// highest. Boxes of a similar place and size share a branch, so a few huge ones don't spoil the
-// others'. It never needs rebalancing, since the order of the edits makes no difference to it.
+// It's a k-d tree, whose levels halve the boxes by each of their four sides in turn. Boxes of a
+// similar place and size share a branch, so a few huge ones don't spoil the others'. Only the order
+// of the coordinates matters to it, and not their units.
+import sorted { select_nth }
 import ../exact/bounds { Bounds }
 
 pub data Entry { bounds: Bounds, number: Int }
@@ -16,9 +17,20 @@ pub spec fn BoxTree.count(self, number: Int) -> Int {
   if @root is some(root) { root.count(number) } else { 0 }
 }
 
-// A fork's own entry has the box around all that are below it, and the number of one of them. So
-// its key starts with the bits that theirs all share.
-type Node = leaf(Entry) | fork(Entry, Node, Node)
+type Node = leaf(Entry) | fork(Fork, Node, Node)
+
+// It has the box around all the entries that are below it, and how many there are.
+data Fork { split: Split, bounds: Bounds, size: Int }
+
+// The entries that come before the pivot, in order of this side, are in a fork's first branch.
+data Split { side: Side, pivot: Entry }
+
+table Side | next: Side {
+  left     | :bottom
+  bottom   | :right
+  right    | :top
+  top      | :left
+}
 
 spec fn Node.has(self, entry: Entry) -> Bool {
   match self {
@@ -44,10 +56,20 @@ spec fn Node.is_nested(self) -> Bool {
   }
 }
 
-pub fn BoxTree.new() -> BoxTree { BoxTree { root: none } }
+spec fn count_in(entries: [Entry], number: Int) -> Int {
+  entries.count(entry => entry.number == number)
+}
+
+// No two entries may have the same number. This is quicker than inserting each of them.
+pub fn BoxTree.new(take entries: List<Entry> = []) -> BoxTree {
+  claim every entry: Entry { result.has(entry) == (old entries).has(entry) }
+  claim every number: Int { result.count(number) == count_in(old entries, number) }
+
+  BoxTree { root: if entries.is_empty() { none } else { built(edit entries, :left) } }
+}
 
 // Returns the box around all the entries, if there are any.
-pub fn BoxTree.bounds(self) -> Bounds? { @root?.entry().bounds }
+pub fn BoxTree.bounds(self) -> Bounds? { @root?.bounds() }
 
 // No other entry may have the same number.
 pub fn BoxTree.insert(edit self, entry: Entry) {
@@ -57,7 +79,7 @@ pub fn BoxTree.insert(edit self, entry: Entry) {
   }
 
   @root = match @root.take() {
-    some(root) => root.inserted(entry)
+    some(root) => root.inserted(entry, :left)
     none => :leaf(entry)
   }
 }
@@ -104,7 +126,7 @@ fn Node.find(self, is_near: fn(Bounds) -> Bool, edit found: List<Int>) {
     }
   }
 
-  if not is_near(@entry().bounds) { return }
+  if not is_near(@bounds()) { return }
   match self {
     :leaf(entry) => found.push(entry.number)
     :fork(_, first, second) => {
@@ -120,27 +142,94 @@ pub fn BoxTree.any(self, is_near: fn(Bounds) -> Bool, is_match: fn(Int) -> Bool)
 }
 
 fn Node.any(self, is_near: fn(Bounds) -> Bool, is_match: fn(Int) -> Bool) -> Bool {
-  if not is_near(@entry().bounds) { return false }
+  if not is_near(@bounds()) { return false }
   match self {
     :leaf(entry) => is_match(entry.number)
     :fork(_, first, second) => first.any(is_near, is_match) or second.any(is_near, is_match)
   }
 }
 
-fn Node.entry(self) -> Entry {
+fn Node.bounds(self) -> Bounds {
   match self {
-    :leaf(entry) | :fork(entry, _, _) => entry
+    :leaf(entry) => entry.bounds
+    :fork(own, _, _) => own.bounds
   }
 }
 
-fn fork(take first: Node, take second: Node) -> Node {
-  claim if (old first).is_nested() and (old second).is_nested() { result.is_nested() }
-
-  bounds = first.entry().bounds.union(second.entry().bounds)
-  :fork(Entry { bounds, number: first.entry().number }, first, second)
+fn Node.size(self) -> Int {
+  if self is :fork(own, _, _) { own.size } else { 1 }
 }
 
-fn Node.inserted(take self, entry: Entry) -> Node {
+fn fork(split: Split, take first: Node, take second: Node) -> Node {
+  claim if (old first).is_nested() and (old second).is_nested() { result.is_nested() }
+
+  bounds = first.bounds().union(second.bounds())
+  :fork(Fork { split, bounds, size: first.size() + second.size() }, first, second)
+}
+
+// Returns a tree that's as even as can be, and whose first split is by this side.
+fn built(edit entries: [Entry], side: Side) -> Node {
+  require not entries.is_empty()
+  decreases entries.size
+  claim result.is_nested() and is_permutation(entries, old entries)
+  claim every entry: Entry { result.has(entry) == (old entries).has(entry) }
+  claim every number: Int { result.count(number) == count_in(old entries, number) }
+
+  if entries.size == 1 { return :leaf(entries[0]) }
+  middle = entries.size / 2
+  select_nth(edit entries, middle, (a, b) => side.is_before(a, b))
+  split = Split { side, pivot: entries[middle] }
+  first = built(edit entries[..middle], side.next)
+  second = built(edit entries[middle..], side.next)
+  fork(split, first, second)
+}
+
+// A fork is built afresh once one branch is this many times the size of the other. That takes about
+// as many edits as it has entries, so an edit takes O(log² n) time on average.
+const most_skew = 4
+
+fn balanced(split: Split, take first: Node, take second: Node) -> Node {
+  proved require first.is_nested() and second.is_nested()
+  claim result.is_nested()
+  claim every entry: Entry {
+    result.has(entry) == ((old first).has(entry) or (old second).has(entry))
+  }
+
+  claim every number: Int {
+    result.count(number) == (old first).count(number) + (old second).count(number)
+  }
+
+  if max(first.size(), second.size()) < most_skew * min(first.size(), second.size()) {
+    return fork(split, first, second)
+  }
+
+  var entries = List<Entry>()
+  first.add_entries(edit entries)
+  second.add_entries(edit entries)
+  built(edit entries, split.side)
+}
+
+fn Node.add_entries(self, edit entries: List<Entry>) {
+  claim entries.size > (old entries).size
+  claim every entry: Entry {
+    entries.has(entry) == ((old entries).has(entry) or @has(entry))
+  }
+
+  claim every number: Int {
+    count_in(entries, number) == count_in(old entries, number) + @count(number)
+  }
+
+  match self {
+    :leaf(entry) => entries.push(entry)
+    :fork(_, first, second) => {
+      first.add_entries(edit entries)
+      second.add_entries(edit entries)
+    }
+  }
+}
+
+// If this is a leaf, it's split by that side.
+fn Node.inserted(take self, entry: Entry, side: Side) -> Node {
   proved require @is_nested()
   claim result.is_nested()
   claim every other: Entry {
@@ -152,11 +241,14 @@ fn Node.inserted(take self, entry: Entry) -> Node {
   }
 
   match take self {
-    :leaf(other) => fork(:leaf(other), :leaf(entry))
-    :fork(_, first, second) => match side_for(entry, first.entry(), second.entry()) {
-      :first => fork(first.inserted(entry), second)
-      :second => fork(first, second.inserted(entry))
-      :neither => fork(fork(first, second), :leaf(entry))
+    :leaf(other) => {
+      var both = [other, entry]
+      built(edit both, side)
+    }
+    :fork(Fork { split, .. }, first, second) => if split.puts_first(entry) {
+      balanced(split, first.inserted(entry, split.side.next), second)
+    } else {
+      balanced(split, first, second.inserted(entry, split.side.next))
     }
   }
 }
@@ -178,31 +270,25 @@ fn Node.removed(take self, entry: Entry) -> Node? {
     } else {
       panic("only an entry that's there is removed")
     }
-    :fork(_, first, second) => if side_for(entry, first.entry(), second.entry()) == :first {
-      if first.removed(entry) is some(rest) { fork(rest, second) } else { second }
+    :fork(Fork { split, .. }, first, second) => if split.puts_first(entry) {
+      if first.removed(entry) is some(rest) { balanced(split, rest, second) } else { second }
     } else {
-      if second.removed(entry) is some(rest) { fork(first, rest) } else { first }
+      if second.removed(entry) is some(rest) { balanced(split, first, rest) } else { first }
     }
   }
 }
 
-type Side = first | second | neither
+fn Split.puts_first(self, entry: Entry) -> Bool { @side.is_before(entry, @pivot) }
 
-// An entry belongs in a fork's branch if it's more like that branch than the other branch is.
-fn side_for(entry: Entry, first: Entry, second: Entry) -> Side {
-  common = shared_bits(first, second)
-  if shared_bits(entry, first) > common { return :first }
-  if shared_bits(entry, second) > common { :second } else { :neither }
+fn Side.is_before(self, a: Entry, b: Entry) -> Bool { @key(a) < @key(b) }
+
+// The next sides break a tie, and the number tells equal boxes apart.
+fn Side.key(self, entry: Entry) -> (Int, Int, Int, Int, Int) {
+  Bounds { left, bottom, right, top } = entry.bounds
+  match self {
+    :left => (left, bottom, right, top, entry.number)
+    :bottom => (bottom, right, top, left, entry.number)
+    :right => (right, top, left, bottom, entry.number)
+    :top => (top, left, bottom, right, entry.number)
+  }
 }
-
-// Returns how far two keys agree. The number comes last in a key, to tell equal boxes apart.
-fn shared_bits(a: Entry, b: Entry) -> Int {
-  if a.bounds == b.bounds { return 4 * 64 + shared_high_bits(a.number, b.number) }
-  left = 4 * shared_high_bits(a.bounds.left, b.bounds.left)
-  bottom = 4 * shared_high_bits(a.bounds.bottom, b.bounds.bottom) + 1
-  right = 4 * shared_high_bits(a.bounds.right, b.bounds.right) + 2
-  top = 4 * shared_high_bits(a.bounds.top, b.bounds.top) + 3
-  min(min(left, bottom), min(right, top))
-}
-
-fn shared_high_bits(a: Int, b: Int) -> Int { (a ^ b).leading_zeros() }

@@ -10,8 +10,11 @@ fn random_box(edit rng: Rng) -> Bounds {
 }
 
 test "a tree finds what a plain list does, after any edits" (seed: u64) {
-  var rng = random.new(seed), tree = BoxTree(), plain = List<Entry>()
-  for number in 0..150 {
+  var rng = random.new(seed)
+  at_first = rng.below(30)
+  var plain = List.filled_by(at_first, number => Entry { bounds: random_box(edit rng), number })
+  var tree = BoxTree(plain)
+  for number in at_first..at_first + 150 {
     if plain.is_empty() or rng.below(3) > 0 {
       entry = Entry { bounds: random_box(edit rng), number }
       tree.insert(entry)

@@ -6,10 +6,10 @@ import ./prepared { Prepared }
 import ../exact/bounds { Bounds }
 
 pub type Layer {
-  members: Map<Int, Prepared> = Map(),
-  boxes: BoxTree = BoxTree(),
-  empties: Set<Int> = Set(),  // These members have no box.
-  next_number: Int = 0,
+  members: Map<Int, Prepared>,
+  boxes: BoxTree,
+  empties: Set<Int>,  // These members have no box.
+  next_number: Int,
 }
   claim @next_number >= 0
   claim every number, _ in @members { 0 <= number < @next_number }
@@ -41,14 +41,19 @@ pub fn Layer.new(take shapes: List<Shape> = []) -> Layer {
   claim result.size() == (old shapes).size and result.next_number == (old shapes).size
   claim every number, shape in old shapes { result.get(number) == shape }
 
-  var layer = Layer {}
-  for at, shape in take shapes {
-    invariant layer.size() == at and layer.next_number == at
+  var members = Map<Int, Prepared>(), entries = List<Entry>(), empties = Set<Int>()
+  for number, shape in take shapes {
+    member = Prepared(shape)
+    match member.bounds {
+      some(bounds) => entries.push(Entry { bounds, number })
+      none => _ = empties.add(number)
+    }
 
-    _ = layer.add(shape)
+    members.put(number, member)
   }
 
-  layer
+  next_number = members.size
+  Layer { members, boxes: BoxTree(entries), empties, next_number }
 }
 
 // Returns how many members there are now.

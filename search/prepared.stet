@@ -46,14 +46,18 @@ table dimension_of(role: Role) -> Dimension {
 pub fn Prepared.new(take shape: Shape) -> Prepared {
   claim identical(result.shape, old shape)
 
-  var pieces = List<Piece>(), dimension = Dimension.nothing, boxes = BoxTree()
+  var pieces = List<Piece>(), dimension = Dimension.nothing
   for chain in take chains_of(shape.marks) { pieces.push(:chain(chain)) }
   for mark in shape.marks {
     dimension = larger(dimension, dimension_of(mark.role))
     if mark.role is :lone_point | :line_end { pieces.push(:dot(mark)) }
   }
 
-  for number, piece in pieces { boxes.insert(Entry { bounds: piece.bounds(), number }) }
+  boxes = BoxTree(List.filled_by(pieces.size, number => Entry {
+    bounds: pieces[number].bounds(),
+    number,
+  }))
+
   Prepared { shape, bounds: boxes.bounds(), dimension, pieces, boxes }
 }
 

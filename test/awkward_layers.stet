@@ -54,6 +54,12 @@ fn check_timelines(jobs: Jobs) {
       Layer(events(time)).join(:within, lanes(time)) == expected
     })
   }
+
+  jobs.check_job("additions of events to lanes, and then their pairs", () => {
+    var layer = lanes(:x)
+    for event in take events(:x) { _ = layer.add(event) }
+    layer.pairs(:within) == expected.map(((event, lane)) => (10_000 + event, lane))
+  })
 }
 
 pub fn check_awkward_layers(jobs: Jobs) {
