@@ -3,6 +3,7 @@
 // `stet build slow/timed_layers.stet -o tmp/timed_layers && tmp/timed_layers`.
 import ../test/awkward_layers { check_awkward_layers }
 import ../test/layers { Jobs }
+import ../test/winding_layers { check_winding_layers }
 
 fn main() {
   jobs = Jobs { time_limit: 10s }
@@ -11,4 +12,5 @@ fn main() {
   jobs.check_inland()
   jobs.check_borders()
   check_awkward_layers(jobs)
+  check_winding_layers(jobs)
 }

@@ -3,7 +3,7 @@
 import relate { Layer, Point, Shape }
 import ./layers { Jobs }
 
-fn box(left: Int, bottom: Int, right: Int, top: Int) -> Shape {
+pub fn box(left: Int, bottom: Int, right: Int, top: Int) -> Shape {
   Shape.polygon([Point(left, bottom), Point(right, bottom), Point(right, top), Point(left, top)])
 }
 
