@@ -1,4 +1,6 @@
+import random
 import ../tests/notation { drawing, rectangle }
+import ../tests/scribbles { comb, crowded_drawing, random_pair }
 
 fn prepared(shape: Str) -> Prepared { Prepared(drawing(shape).shape()) }
 
@@ -42,5 +44,18 @@ test "a large shape of any kind is trimmed to a few marks near a small one" {
 
   for large in larges {
     for small in smalls { expect 0 < large.marks_near(small).size < 100 }
+  }
+}
+
+// A sweep pays for each edge and each crossing. So whatever else it's given, such as lines that
+// stand in for the rest of a ring, can cost the square of the shape's size.
+test "a sweep is only given those of a shape's own marks that come near" (seed: u64) {
+  var rng = random.new(seed)
+  for drawn in [crowded_drawing(edit rng, 20), comb(edit rng, 10)] {
+    (large, small) = (Prepared(drawn.shape()), Prepared(random_pair(edit rng).0.shape()))
+    for mark in large.marks_near(small) {
+      expect large.shape.marks.has(mark)
+      expect small.bounds is some(box) and Hull.of_segment(mark.edge()).may_meet(box)
+    }
   }
 }
