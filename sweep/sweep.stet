@@ -21,23 +21,34 @@ pub data Cell { place: Place, covers: [Cover; 2] }
 pub fn visit_cells<E>(first: [Mark], second: [Mark], visit: fn(Spot, Cell) fails E) fails E {
   var sweep = Sweep { unread: [first, second] }
   while sweep.next_node() is some(node) {
-    sweep.front.seek(strand => node.side_of(strand.segment) > 0)
-    depths = sweep.front.before()?.depths() else [0, 0]
-    var covers = [Cover.of_face(depths[0]), Cover.of_face(depths[1])]
-    sweep.lift_strands(node, edit covers)
-    sweep.read_marks(node, edit covers)
-    sweep.settle_fan(depths)
+    depths = sweep.lift_strands(node)
+    sweep.pass(node, depths, cell => visit(node, cell))
+  }
+}
 
-    for i, strand in sweep.fan {
-      add_strand(edit covers, strand)
-      visit(node, strand.edge())
-
-      // The face above the top strand started at an earlier node.
-      if i < sweep.fan.size - 1 { visit(node, strand.face_above()) }
+// Visits the cells that are in the first shape or on its boundary, without reading all of the
+// second. `near` has the second's marks for each edge or point that meets the first, and may have
+// others. `depth_below` returns the second's depth just below a point, and a little to its right.
+//
+// With some of its edges missing, the second's depths go wrong outside the first shape. So they're
+// set right wherever a strand may come in.
+pub fn visit_cells_of_first(
+  first: [Mark],
+  near: [Mark],
+  depth_below: fn(Point) -> Int,
+  visit: fn(Spot, Cell),
+) {
+  var sweep = Sweep { unread: [first, near] }
+  while sweep.unread[0].first()?.at is some(vertex) and sweep.next_node() is some(node) {
+    var depths = sweep.lift_strands(node)
+    if sweep.depth_brought_by_first() is some(depth) {
+      depths[1] = depth
+    } else if node.compare(Spot(vertex)) == 0 {
+      depths[1] = depth_below(vertex)
     }
 
-    visit(node, Cell { place: :node, covers })
-    sweep.lay_fan()
+    sweep.stack_fan(depths)
+    sweep.pass(node, depths, cell => if cell.covers[0].part() != :exterior { visit(node, cell) })
   }
 }
 
@@ -49,6 +60,8 @@ fn Bundle.add(edit self, other: Bundle) {
   @floors += other.floors
   @ceilings += other.ceilings
 }
+
+fn Bundle.has_edges(self) -> Bool { @lines > 0 or @floors > 0 or @ceilings > 0 }
 
 fn Bundle.depth_gain(self) -> Int { @floors - @ceilings }
 
@@ -67,9 +80,7 @@ data Strand { segment: Segment, bundles: [Bundle; 2] = [Bundle {}; 2] }
 
 fn Strand.depths(self) -> [Int; 2] { [@bundles[0].depth, @bundles[1].depth] }
 
-fn Strand.has_edges(self) -> Bool {
-  @bundles.any(bundle => bundle.lines > 0 or bundle.floors > 0 or bundle.ceilings > 0)
-}
+fn Strand.has_edges(self) -> Bool { @bundles.any(bundle => bundle.has_edges()) }
 
 fn Strand.absorb(edit self, other: Strand) {
   if other.segment.end > @segment.end { @segment = other.segment }
@@ -114,13 +125,47 @@ fn Sweep.next_node(edit self) -> Spot? {
   node
 }
 
-// Moves the strands that reach the node from the front into the fan.
-fn Sweep.lift_strands(edit self, node: Spot, edit covers: [Cover; 2]) {
+// Moves the strands that reach the node from the front into the fan. Returns the depths below them.
+fn Sweep.lift_strands(edit self, node: Spot) -> [Int; 2] {
+  @front.seek(strand => node.side_of(strand.segment) > 0)
   while @front.after() is some(strand) and node.side_of(strand.segment) == 0 {
     @front.remove_after()
     @fan.push(strand)
-    add_strand(edit covers, strand)
   }
+
+  @front.before()?.depths() else [0, 0]
+}
+
+// Returns the second shape's depth below the lifted strands, if one of them is an edge of the
+// first. That one has never left the first shape, so it has missed no crossing.
+fn Sweep.depth_brought_by_first(self) -> Int? {
+  var gain = 0
+  for strand in @fan {
+    gain += strand.bundles[1].depth_gain()
+    if strand.bundles[0].has_edges() { return strand.bundles[1].depth - gain }
+  }
+
+  none
+}
+
+// Visits the cells that start at a node whose strands have been lifted, and moves past it.
+fn Sweep.pass<E>(edit self, node: Spot, depths_below: [Int; 2], visit: fn(Cell) fails E) fails E {
+  var covers = [Cover.of_face(depths_below[0]), Cover.of_face(depths_below[1])]
+  for strand in @fan { add_strand(edit covers, strand) }
+  @read_marks(node, edit covers)
+  @settle_fan()
+  @stack_fan(depths_below)
+
+  for i, strand in @fan {
+    add_strand(edit covers, strand)
+    visit(strand.edge())
+
+    // The face above the top strand started at an earlier node.
+    if i < @fan.size - 1 { visit(strand.face_above()) }
+  }
+
+  visit(Cell { place: :node, covers })
+  @lay_fan()
 }
 
 // An edge that ends here joins the fan with a count of -1, which cancels it when the fan is
@@ -149,8 +194,8 @@ fn Sweep.add_to_fan(edit self, segment: Segment, shape: Int, bundle: Bundle) {
   @fan.push(strand)
 }
 
-// Leaves one strand for each direction that edges go on in, from the bottom up, with its depths.
-fn Sweep.settle_fan(edit self, depths_below: [Int; 2]) {
+// Leaves one strand for each direction that edges go on in, from the bottom up.
+fn Sweep.settle_fan(edit self) {
   @fan.sort_with((a, b) => a.segment.turn_to(b.segment) > 0)
   var merged = 0
   for i in 0..@fan.size {
@@ -165,6 +210,10 @@ fn Sweep.settle_fan(edit self, depths_below: [Int; 2]) {
 
   @fan.truncate(merged)
   @fan.retain(strand => strand.has_edges())
+}
+
+// Gives each strand of the fan its depths.
+fn Sweep.stack_fan(edit self, depths_below: [Int; 2]) {
   for shape in 0..2 {
     var depth = depths_below[shape]
     for edit strand in @fan {

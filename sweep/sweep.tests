@@ -1,5 +1,9 @@
-import ../exact/fraction { exact_point }
+import random { Rng }
+import ../exact/fraction { ExactPoint, exact_point }
+import ../relate { Shape }
 import ../tests/notation { path }
+import ../tests/pairwise { depth_below }
+import ../tests/scribbles { crowded_drawing, random_pair }
 import ./marks { polyline_marks, ring_marks, sort_marks }
 
 fn line(corners: Str) -> List<Mark> { polyline_marks(path(corners)) }
@@ -53,4 +57,38 @@ test "a triangle inside another shares its face, edges and nodes" {
     "node (1, 2) [interior, boundary]",
     "node (2, 1) [interior, boundary]",
   ]
+}
+
+// Keeps the marks that meet the shape, and about half of the other edges.
+fn marks_meeting(edit rng: Rng, marks: [Mark], shape: Shape) -> List<Mark> {
+  var kept = List<Mark>()
+  for mark in marks.filter(mark => mark.at <= mark.other_end) {
+    piece = Shape.polyline([mark.at, mark.other_end]) catch _ { Shape.point(mark.at) }
+    if piece.relate(shape).holds(:disjoint) and rng.below(2) == 0 { continue }
+    kept.push(mark)
+    if mark.opens_edge() {
+      kept.push(Mark { ..mark, at: mark.other_end, other_end: mark.at })
+    }
+  }
+
+  sort_marks(edit kept)
+  kept
+}
+
+test "the first shape's cells are the same without the edges that miss it" (seed: u64) {
+  var rng = random.new(seed)
+  (first, second) = (random_pair(edit rng).0.shape(), crowded_drawing(edit rng, 8).marks())
+  var expected = List<(ExactPoint, Cell)>(), found = List<(ExactPoint, Cell)>()
+  visit_cells(first.marks, second, (node, cell) => {
+    if cell.covers[0].part() != :exterior { expected.push((exact_point(node), cell)) }
+  })
+
+  visit_cells_of_first(
+    first.marks,
+    marks_meeting(edit rng, second, first),
+    point => depth_below(point, second),
+    (node, cell) => found.push((exact_point(node), cell)),
+  )
+
+  expect found == expected
 }
