@@ -69,14 +69,14 @@ fn Chain.run_meets(self, run: Run, box: Bounds) -> Bool {
   @run_meets(earlier, box) or @run_meets(later, box)
 }
 
-// Returns what the chain adds to its shape's depth, at a point that isn't on it.
-pub fn Chain.depth_at(self, point: Point) -> Int {
+// Returns what the chain adds to its shape's depth, just below a point and a little to its right.
+pub fn Chain.depth_below(self, point: Point) -> Int {
   if not @is_ring { return 0 }
   var depth = 0
   @visit_outline(
     @whole(),
     hull => hull.may_meet(Bounds(point)),
-    edge => {
+    (edge, _) => {
       // Each floor below the point adds 1, and each ceiling below it takes 1 away.
       heading = Int(edge.end.x > point.x) - Int(edge.start.x > point.x)
       if heading == edge.side_of(point) { depth += heading }
@@ -86,11 +86,12 @@ pub fn Chain.depth_at(self, point: Point) -> Int {
   depth
 }
 
-// Adds marks that stand for the chain everywhere but in the hulls that fail the test. They're
-// either its own marks, or fewer.
+// Adds the marks of the edges whose hulls pass the test.
 pub fn Chain.add_marks(self, is_near: fn(Hull) -> Bool, edit marks: List<Mark>) {
-  @visit_outline(@whole(), is_near, edge => {
-    marks.extend(edge_marks(edge.start, edge.end, @role_of(edge)))
+  @visit_outline(@whole(), is_near, (edge, is_chord) => {
+    if not is_chord {
+      marks.extend(edge_marks(edge.start, edge.end, @role_of(edge)))
+    }
   })
 }
 
@@ -99,14 +100,14 @@ fn Chain.role_of(self, edge: Segment) -> Role {
 }
 
 // Visits the edges that are near. In place of the other runs, a ring has their chords.
-fn Chain.visit_outline(self, run: Run, is_near: fn(Hull) -> Bool, visit: fn(Segment)) {
+fn Chain.visit_outline(self, run: Run, is_near: fn(Hull) -> Bool, visit: fn(Segment, Bool)) {
   decreases run.last - run.first
 
   chord = @chord(run)
   if not is_near(@hull(run)) {
-    if @is_ring and chord.start != chord.end { visit(chord) }
+    if @is_ring and chord.start != chord.end { visit(chord, true) }
   } else if run.is_edge() {
-    visit(chord)
+    visit(chord, false)
   } else {
     for half in run.halves() { @visit_outline(half, is_near, visit) }
   }

@@ -22,7 +22,7 @@ test "polygons that share edges and corners each get a chain of their own" {
 }
 
 fn depth(shape: Str, x: Int, y: Int) -> Int {
-  chains_of(drawing(shape).marks()).sum(chain => chain.depth_at(Point(x, y)))
+  chains_of(drawing(shape).marks()).sum(chain => chain.depth_below(Point(x, y)))
 }
 
 const diamond = "polygon 0 6, 6 0, 12 6, 6 12; 5 5, 7 5, 7 7, 5 7"
@@ -49,7 +49,7 @@ test "few edges stand for a ring of 2,000 long, slanted teeth near one point" {
     var found = List<Mark>()
     chain.add_marks(hull => hull.may_meet(Bounds(point)), edit found)
     expect found.count(mark => mark.opens_edge()) < 50
-    expect chain.depth_at(point) == 1 and not chain.meets(Bounds(point))
+    expect chain.depth_below(point) == 1 and not chain.meets(Bounds(point))
     expect chain.meets(Bounds(Point(point.x, point.y + 2)))
   }
 }

@@ -1,13 +1,13 @@
 // A shape that's ready to be compared with many others, without reading all of it each time.
 //
-// The larger shape of a pair is trimmed to a few marks, which draw the same thing at and around
-// each point of the smaller. The usual sweep then compares those.
+// The larger shape of a pair is trimmed to the marks that come near the smaller, and only those are
+// swept. All that the rest can add is depth.
 import ../exact/bounds { Bounds }
 import ../exact/grid { Point, Segment }
 import ../exact/hull { Hull }
 import ../relate { Shape }
 import ../sweep/marks { Mark, Role, sort_marks }
-import ../topology/survey { swept_contact }
+import ../topology/survey { contact_of_first, swept_contact }
 import ../topology/tables { Contact, Dimension, Party, larger }
 import ./box_tree { BoxTree, Entry }
 import ./chains { Chain, chains_of }
@@ -73,13 +73,18 @@ type Location = outside | inside | mixed
 
 fn Prepared.locate(self, box: Bounds) -> Location {
   if @boxes.any(bounds => bounds.meets(box), number => @pieces[number].meets(box)) { return :mixed }
-  corner = Point(box.left, box.bottom)
+  if @depth_below(Point(box.left, box.bottom)) > 0 { :inside } else { :outside }
+}
+
+// Returns how many polygons lie over the face that's just below the point, and a little to its
+// right.
+fn Prepared.depth_below(self, point: Point) -> Int {
   var depth = 0
-  for number in @boxes.find(bounds => bounds.meets(Bounds(corner))) {
-    if @pieces[number] is :chain(chain) { depth += chain.depth_at(corner) }
+  for number in @boxes.find(bounds => bounds.meets(Bounds(point))) {
+    if @pieces[number] is :chain(chain) { depth += chain.depth_below(point) }
   }
 
-  if depth > 0 { :inside } else { :outside }
+  depth
 }
 
 // Trimming only pays if one shape has at least this many times as many marks as the other.
@@ -98,12 +103,11 @@ pub fn Prepared.contact(self, other: Prepared) -> Contact {
 // This is right for shapes of any size.
 pub fn Prepared.contact_by_trimming(self, large: Prepared) -> Contact {
   trimmed = large.marks_near(self)
-  var found = swept_contact(@shape.marks, trimmed)
+  if trimmed.size == large.shape.marks.size { return swept_contact(@shape.marks, trimmed) }
+  found = contact_of_first(@shape.marks, trimmed, point => large.depth_below(point))
 
   // Whatever was trimmed away is outside this shape.
-  if trimmed.size < large.shape.marks.size { found.second.sticks_out = true }
-  found.second.dimension = large.dimension
-  found
+  Contact { ..found, second: Party { dimension: large.dimension, sticks_out: true } }
 }
 
 // Returns the contact if this shape's box is all inside the other shape, or all outside it.

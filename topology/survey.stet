@@ -1,7 +1,8 @@
 // Fills in the table from the cells of a sweep.
 import ../sweep/examples { example_outside, rounded_example_in }
 import ../sweep/marks { Mark, compare_marks, is_all_area }
-import ../sweep/sweep { Place, visit_cells }
+import ../sweep/sweep { Cell, Place, visit_cells, visit_cells_of_first }
+import ../exact/grid { Point }
 import ../exact/spot { Spot }
 import ./tables { Contact, Dimension, Meeting, Part, Table, contact_of, table_of, with_itself }
 
@@ -75,14 +76,30 @@ fn touches_inside(found: Table) -> Bool {
 
 // Sweeps as `survey` does, and checks the same rule, but spends no time on examples.
 pub fn swept_contact(first: [Mark], second: [Mark]) -> Contact {
-  var dimensions: [[Dimension; 3]; 3] = [[:nothing; 3]; 3]
-  visit_cells(first, second, (_, cell) => {
-    edit known = dimensions[Int(cell.covers[0].part())][Int(cell.covers[1].part())]
-    if dimension_of(cell.place).exceeds(known) { known = dimension_of(cell.place) }
-  })
+  var tally = Tally {}
+  visit_cells(first, second, (_, cell) => tally.add(cell))
+  tally.contact(first, second)
+}
 
-  found = contact_of((row, column) => dimensions[Int(row)][Int(column)])
-  boundaries_meet = dimensions[Int(Part.boundary)][Int(Part.boundary)] != :nothing
+// The same, given only the second shape's marks that are near the first, and its depth below any
+// point. That doesn't show the second's dimension, or whether it sticks out.
+pub fn contact_of_first(first: [Mark], near: [Mark], depth_below: fn(Point) -> Int) -> Contact {
+  var tally = Tally {}
+  visit_cells_of_first(first, near, depth_below, (_, cell) => tally.add(cell))
+  tally.contact(first, near)
+}
+
+// The largest kind of cell that's been seen in each pair of parts.
+type Tally { dimensions: [[Dimension; 3]; 3] = [[:nothing; 3]; 3] }
+
+fn Tally.add(edit self, cell: Cell) {
+  edit known = @dimensions[Int(cell.covers[0].part())][Int(cell.covers[1].part())]
+  if dimension_of(cell.place).exceeds(known) { known = dimension_of(cell.place) }
+}
+
+fn Tally.contact(self, first: [Mark], second: [Mark]) -> Contact {
+  found = contact_of((row, column) => @dimensions[Int(row)][Int(column)])
+  boundaries_meet = @dimensions[Int(Part.boundary)][Int(Part.boundary)] != :nothing
   if found.holds(:touches) and not boundaries_meet and is_all_area(first) and is_all_area(second) {
     panic("polygons only touch where their boundaries meet")
   }
