@@ -15,27 +15,23 @@ spec fn leftness(heading: Segment, point: Point) -> Int {
   (heading.end.x - heading.start.x) * point.y - (heading.end.y - heading.start.y) * point.x
 }
 
-// Any heading will do, though one that follows the points gives a tighter hull.
-pub fn Hull.new(points: [Point], heading: Segment) -> Hull {
-  require not points.is_empty()
-  claim every point in points { result.has(point) }
-
-  var bounds = Bounds(points[0]), leftmost = points[0], rightmost = points[0]
-  for point in points {
-    bounds = bounds.union(Bounds(point))
-    if heading.turn_to(Segment(leftmost, point)) > 0 { leftmost = point }
-    if heading.turn_to(Segment(rightmost, point)) < 0 { rightmost = point }
-  }
-
-  Hull { bounds, heading, leftmost, rightmost }
-}
-
 // This hull is the segment itself.
 pub fn Hull.of_segment(segment: Segment) -> Hull {
   claim every point: Point { result.has(point) == segment.has(point) }
 
   bounds = Bounds(segment.start).union(Bounds(segment.end))
   Hull { bounds, heading: segment, leftmost: segment.start, rightmost: segment.start }
+}
+
+// Widens the hull to take in the point. Its sides stay parallel to the segment that it began as.
+pub fn Hull.add(edit self, point: Point) {
+  claim every other: Point {
+    if other == point or (old self).has(other) { @has(other) }
+  }
+
+  @bounds = @bounds.union(Bounds(point))
+  if @heading.turn_to(Segment(@leftmost, point)) > 0 { @leftmost = point }
+  if @heading.turn_to(Segment(@rightmost, point)) < 0 { @rightmost = point }
 }
 
 // If this is false, the hull and the box have no point in common.

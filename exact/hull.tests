@@ -2,7 +2,8 @@ import ../tests/notation { path }
 
 fn may_meet(points: Str, box: Str) -> Bool {
   (vertices, corners) = (path(points), path(box))
-  hull = Hull(vertices, Segment(vertices[0], vertices[1]))
+  var hull = Hull.of_segment(Segment(vertices[0], vertices[1]))
+  for vertex in vertices { hull.add(vertex) }
   hull.may_meet(Bounds(corners[0]).union(Bounds(corners[1])))
 }
 

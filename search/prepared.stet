@@ -9,32 +9,13 @@ import ../relate { Shape }
 import ../sweep/marks { Mark, Role, sort_marks }
 import ../topology/survey { contact_of_first, swept_contact }
 import ../topology/tables { Contact, Dimension, Party, larger }
-import ./box_tree { BoxTree, Entry }
-import ./chains { Chain, chains_of }
+import ./edge_tree { EdgeTree, edge_tree }
 
 pub type Prepared {
   pub readonly shape: Shape,
   pub readonly bounds: Bounds?,  // An empty shape has none.
   dimension: Dimension,
-  pieces: List<Piece>,
-  boxes: BoxTree,  // Its numbers are positions in `pieces`.
-}
-
-// A dot is a lone point, or the end of a line.
-type Piece = dot(Mark) | chain(Chain)
-
-fn Piece.bounds(self) -> Bounds {
-  match self {
-    :dot(mark) => Bounds(mark.at)
-    :chain(chain) => chain.bounds()
-  }
-}
-
-fn Piece.meets(self, box: Bounds) -> Bool {
-  match self {
-    :dot(mark) => Bounds(mark.at).meets(box)
-    :chain(chain) => chain.meets(box)
-  }
+  edges: EdgeTree?,
 }
 
 table dimension_of(role: Role) -> Dimension {
@@ -46,19 +27,10 @@ table dimension_of(role: Role) -> Dimension {
 pub fn Prepared.new(take shape: Shape) -> Prepared {
   claim identical(result.shape, old shape)
 
-  var pieces = List<Piece>(), dimension = Dimension.nothing
-  for chain in take chains_of(shape.marks) { pieces.push(:chain(chain)) }
-  for mark in shape.marks {
-    dimension = larger(dimension, dimension_of(mark.role))
-    if mark.role is :lone_point | :line_end { pieces.push(:dot(mark)) }
-  }
-
-  boxes = BoxTree(List.filled_by(pieces.size, number => Entry {
-    bounds: pieces[number].bounds(),
-    number,
-  }))
-
-  Prepared { shape, bounds: boxes.bounds(), dimension, pieces, boxes }
+  var dimension = Dimension.nothing
+  for mark in shape.marks { dimension = larger(dimension, dimension_of(mark.role)) }
+  edges = edge_tree(shape.marks)
+  Prepared { shape, bounds: edges?.hull.bounds, dimension, edges }
 }
 
 pub fn Prepared.is_empty(self) -> Bool { @bounds is none }
@@ -72,20 +44,11 @@ pub fn Prepared.reaches(self, box: Bounds) -> Bool {
 type Location = outside | inside | mixed
 
 fn Prepared.locate(self, box: Bounds) -> Location {
-  if @boxes.any(bounds => bounds.meets(box), number => @pieces[number].meets(box)) { return :mixed }
+  if @edges is some(edges) and edges.meets(box) { return :mixed }
   if @depth_below(Point(box.left, box.bottom)) > 0 { :inside } else { :outside }
 }
 
-// Returns how many polygons lie over the face that's just below the point, and a little to its
-// right.
-fn Prepared.depth_below(self, point: Point) -> Int {
-  var depth = 0
-  for number in @boxes.find(bounds => bounds.meets(Bounds(point))) {
-    if @pieces[number] is :chain(chain) { depth += chain.depth_below(point) }
-  }
-
-  depth
-}
+fn Prepared.depth_below(self, point: Point) -> Int { @edges?.depth_below(point) else 0 }
 
 // Trimming only pays if one shape has at least this many times as many marks as the other.
 const trimming_ratio = 4
@@ -124,14 +87,7 @@ fn Prepared.contact_by_bounds(self, other: Prepared) -> Contact? {
 }
 
 fn Prepared.marks_near(self, other: Prepared) -> List<Mark> {
-  var marks = List<Mark>()
-  for number in @boxes.find(box => other.reaches(box)) {
-    match @pieces[number] {
-      :dot(mark) => marks.push(mark)
-      :chain(chain) => chain.add_marks(hull => other.may_reach(hull), edit marks)
-    }
-  }
-
+  var marks = @edges?.find(hull => other.may_reach(hull)) else []
   sort_marks(edit marks)
   marks
 }

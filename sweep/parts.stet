@@ -5,7 +5,7 @@ import ./cover { Cover }
 import ./marks { Mark, Role }
 
 // What crossing an edge from below adds to the depth.
-table depth_gain(role: Role) -> Int {
+pub table depth_gain(role: Role) -> Int {
   :floor                            => 1
   :ceiling                          => -1
   :lone_point or :line_end or :line => 0

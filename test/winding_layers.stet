@@ -66,6 +66,10 @@ fn check_comb(jobs: Jobs) {
     relations.map(relation => layer.join(relation, on).size) == [2174, 2174, 0, 0]
       and relations.map(relation => layer.join(relation, above).size) == [1108, 44, 1064, 1066]
   })
+
+  jobs.check_job("a search of all its vertices by the comb", () => {
+    layer_of(wavy_rows()).search(:touches, comb()).size == 50_000
+  })
 }
 
 fn coil(start: Int) -> List<Point> { List.filled_by(25_000, i => polar(start + i, F64(i) / 10.0)) }
@@ -88,9 +92,12 @@ fn bands() -> Shape {
 }
 
 fn check_bands(jobs: Jobs) {
-  jobs.check_job("searches on the edge of nested bands", () => {
+  jobs.check_job("searches and a join on the edges of nested bands", () => {
     (layer, on_the_edge) = (Layer([bands()]), box(997, -3, 1003, 3))
-    finds(layer, :intersects, on_the_edge)
+    spots = List.filled_by(12_000, k => polar(1000 * k + 1000, tau * F64(7 * k % 64) / 64.0))
+    squares = Layer(spots.map(at => box(at.x - 3, at.y - 3, at.x + 3, at.y + 3)))
+    squares.join(:overlaps, layer).size == 12_000
+      and finds(layer, :intersects, on_the_edge)
       and finds(layer, :overlaps, on_the_edge)
       and layer.search(:contains, on_the_edge).is_empty()
       and finds(layer, :touches, Shape.point(Point(1000, 0)))

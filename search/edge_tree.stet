@@ -1,0 +1,155 @@
+// A shape's edges and points, in groups that lie together, so that a whole group can be passed over
+// at once. A group may have edges from many rings, or from many turns of one.
+import ../exact/bounds { Bounds }
+import ../exact/grid { Point, Segment }
+import ../exact/hull { Hull }
+import ../sweep/marks { Mark, edge_marks }
+import ../sweep/parts { depth_gain }
+import ./halving { halve }
+
+// A leaf has each point's mark, and the mark at the start of each edge.
+pub type EdgeTree { pub readonly hull: Hull, contents: Contents }
+type Contents = leaf(List<Mark>) | fork(List<Step>, List<EdgeTree>)
+
+// From this x up to the next step's, a group adds this much to the depth of whatever is above it.
+data Step { x: Int, depth: Int }
+
+// Each search makes a tree of the shape that it's given, and these keep that quick.
+const most_in_a_leaf = 16
+const halvings_per_fork = 3
+
+// Returns none for an empty shape.
+pub fn edge_tree(marks: [Mark]) -> EdgeTree? {
+  var starts = marks.filter(mark => mark.at <= mark.other_end)
+  if starts.is_empty() { none } else { grouped(edit starts, 0) }
+}
+
+// allow(may-not-terminate): a branch has at most half of the marks, rounded up.
+fn grouped(edit marks: [Mark], round: Int) -> EdgeTree {
+  heading = longest_edge(marks)
+  var hull = Hull.of_segment(heading)
+  for mark in marks {
+    hull.add(mark.at)
+    hull.add(mark.other_end)
+  }
+
+  if marks.size <= most_in_a_leaf { return EdgeTree { hull, contents: :leaf(copy marks) } }
+  var runs: List<(Int, Int)> = [(0, marks.size)]
+  for later in round..round + halvings_per_fork {
+    for (start, end) in replace(edit runs, []) {
+      if end - start <= most_in_a_leaf {
+        runs.push((start, end))
+      } else {
+        middle = start + halve(edit marks[start..end], heading, later)
+        runs.extend([(start, middle), (middle, end)])
+      }
+    }
+  }
+
+  branches = runs.map(((start, end)) => grouped(edit marks[start..end], round + halvings_per_fork))
+  EdgeTree { hull, contents: :fork(total(branches, branch => branch.steps()), branches) }
+}
+
+fn longest_edge(marks: [Mark]) -> Segment {
+  longest = marks.max_by(rough_length) else panic("a group isn't empty")
+  longest.edge()
+}
+
+fn rough_length(mark: Mark) -> i128 {
+  (i128(mark.other_end.x) - mark.at.x).abs() + (i128(mark.other_end.y) - mark.at.y).abs()
+}
+
+fn EdgeTree.steps(self) -> List<Step> {
+  match @contents {
+    :leaf(marks) => total(marks, steps_of_edge)
+    :fork(steps, _) => steps
+  }
+}
+
+fn steps_of_edge(mark: Mark) -> List<Step> {
+  Mark { at, other_end, role } = mark
+  if at.x == other_end.x { return [] }
+  [Step { x: at.x, depth: depth_gain(role) }, Step { x: other_end.x, depth: 0 }]
+}
+
+fn total<T>(items: [T], steps_of: fn(T) -> List<Step>) -> List<Step> {
+  require not items.is_empty()
+  decreases items.size
+
+  if items.size == 1 { return steps_of(items[0]) }
+  added(total(items[..items.size / 2], steps_of), total(items[items.size / 2..], steps_of))
+}
+
+// Most steps cancel, since one edge of a ring ends where the next starts.
+fn added(first: [Step], second: [Step]) -> List<Step> {
+  var unread = [first, second], depths = [0, 0], sum = List<Step>()
+  while next_x(unread[0], unread[1]) is some(x) {
+    for side in 0..2 {
+      if unread[side].first() is some(step) and step.x == x {
+        depths[side] = step.depth
+        unread[side] = unread[side][1..]
+      }
+    }
+
+    depth = depths[0] + depths[1]
+    if depth != (sum.last()?.depth else 0) { sum.push(Step { x, depth }) }
+  }
+
+  sum
+}
+
+fn next_x(first: [Step], second: [Step]) -> Int? {
+  x = first.first()?.x else return second.first()?.x
+  min(x, second.first()?.x else x)
+}
+
+// Returns how many polygons lie over the face that's just below the point, and a little to its
+// right. That's the floors straight below the point, less the ceilings.
+pub fn EdgeTree.depth_below(self, point: Point) -> Int {
+  downward = Bounds { ..Bounds(point), bottom: min(point.y, @hull.bounds.bottom) }
+  if not @hull.may_meet(downward) { return 0 }
+  match @contents {
+    :leaf(marks) => marks.sum(mark => if is_below(mark, point) { depth_gain(mark.role) } else { 0 })
+    :fork(steps, branches) => if @hull.may_meet(Bounds(point)) {
+      branches.sum(branch => branch.depth_below(point))
+    } else {
+      // A hull is convex, so none of this one is above the point.
+      steps[..steps.partition_point(step => step.x <= point.x)].last()?.depth else 0
+    }
+  }
+}
+
+fn is_below(mark: Mark, point: Point) -> Bool {
+  mark.at.x <= point.x < mark.other_end.x and mark.edge().side_of(point) > 0
+}
+
+// Whether one of its edges or points is in the box, even in part.
+pub fn EdgeTree.meets(self, box: Bounds) -> Bool { @any(hull => hull.may_meet(box), _ => true) }
+
+// Returns the marks of the edges and points whose hulls pass the test, in no particular order. A
+// group is passed over if its own hull fails.
+pub fn EdgeTree.find(self, is_near: fn(Hull) -> Bool) -> List<Mark> {
+  var found = List<Mark>()
+  _ = @any(is_near, mark => {
+    if mark.opens_edge() {
+      found.extend(edge_marks(mark.at, mark.other_end, mark.role))
+    } else {
+      found.push(mark)
+    }
+
+    false
+  })
+
+  found
+}
+
+// Whether one of those that `find` would return is a match. It stops at the first.
+fn EdgeTree.any(self, is_near: fn(Hull) -> Bool, is_match: fn(Mark) -> Bool) -> Bool {
+  if not is_near(@hull) { return false }
+  match @contents {
+    :leaf(marks) => marks.any(mark => {
+      is_near(Hull.of_segment(Segment(mark.at, mark.other_end))) and is_match(mark)
+    })
+    :fork(_, branches) => branches.any(branch => branch.any(is_near, is_match))
+  }
+}
