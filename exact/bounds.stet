@@ -1,4 +1,5 @@
 // Upright boxes.
+import arrays
 import ./grid { Point }
 
 // A box includes its border, and may have no width or height.
@@ -18,6 +19,12 @@ pub spec fn Bounds.encloses(self, other: Bounds) -> Bool {
 
 pub fn Bounds.corners(self) -> [Point; 4] {
   [Point(@left, @bottom), Point(@right, @top), Point(@right, @bottom), Point(@left, @top)]
+}
+
+// The quarters share their borders, so they have every point of the box, whole or not.
+pub fn Bounds.quarters(self) -> [Bounds; 4] {
+  middle = Bounds(Point(Int((i128(@left) + @right) / 2), Int((i128(@bottom) + @top) / 2)))
+  arrays.map(@corners(), corner => middle.union(Bounds(corner)))
 }
 
 // Returns the smallest box around both.

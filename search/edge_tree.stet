@@ -126,6 +126,22 @@ fn is_below(mark: Mark, point: Point) -> Bool {
 // Whether one of its edges or points is in the box, even in part.
 pub fn EdgeTree.meets(self, box: Bounds) -> Bool { @any(hull => hull.may_meet(box), _ => true) }
 
+// Whether at least this many edges lead out of a polygon, for a straight path that starts beside
+// the corner and stays in the box, or beside it.
+pub fn EdgeTree.has_exits(self, box: Bounds, corner: Point, count: Int) -> Bool {
+  require count > 0
+
+  var seen = 0
+  @any(
+    hull => hull.may_meet(box),
+    mark => {
+      gain = depth_gain(mark.role)
+      if gain != 0 and gain * mark.edge().side_of(corner) >= 0 { seen += 1 }
+      seen == count
+    },
+  )
+}
+
 // Returns the marks of the edges and points whose hulls pass the test, in no particular order. A
 // group is passed over if its own hull fails.
 pub fn EdgeTree.find(self, is_near: fn(Hull) -> Bool) -> List<Mark> {

@@ -37,15 +37,36 @@ pub fn Prepared.is_empty(self) -> Bool { @bounds is none }
 
 // Whether this shape has a point in the box.
 pub fn Prepared.reaches(self, box: Bounds) -> Bool {
-  @bounds is some(bounds) and bounds.meets(box) and @locate(box) != :outside
+  edges = @edges else return false
+  edges.hull.bounds.meets(box) and (edges.meets(box) or edges.depth_below(box.corners()[0]) > 0)
 }
 
-// A box is inside or outside if none of the shape's edges or points is in it, even on its border.
+// A box and its border may be all in the interior of the shape's area, or all outside the shape.
+// It's mixed if neither is so, or if it would take a sweep to tell.
 type Location = outside | inside | mixed
 
-fn Prepared.locate(self, box: Bounds) -> Location {
-  if @edges is some(edges) and edges.meets(box) { return :mixed }
-  if @depth_below(Point(box.left, box.bottom)) > 0 { :inside } else { :outside }
+// Where polygons are piled this deep, their hidden edges cross so often that a sweep is slow. So a
+// box there is quartered, up to this many times, to show that each part of it is inside.
+const deep_pile = 8
+const most_quarterings = 4
+
+// allow(deep-input): it goes no deeper than `most_quarterings`.
+fn Prepared.locate(self, box: Bounds, quarterings: Size = most_quarterings) -> Location {
+  decreases quarterings
+
+  edges = @edges else return :outside
+  corner = box.corners()[0]
+  depth = edges.depth_below(corner)
+  if depth == 0 {
+    return if edges.meets(box) { :mixed } else { :outside }
+  }
+
+  // A straight path crosses an edge only once, so it needs an exit for each polygon that it leaves.
+  is_inside = not edges.has_exits(box, corner, depth)
+    or (depth >= deep_pile
+      and quarterings > 0
+      and box.quarters().all(quarter => @locate(quarter, quarterings - 1) == :inside))
+  if is_inside { :inside } else { :mixed }
 }
 
 fn Prepared.depth_below(self, point: Point) -> Int { @edges?.depth_below(point) else 0 }

@@ -44,6 +44,11 @@ fn check_discs(jobs: Jobs) {
       and finds(layer, :disjoint, Shape.point(Point(-5001, 0)))
       and finds(layer, :overlaps, box(-5010, -10, -4990, 10))
   })
+
+  jobs.check_job("larger squares, which hundreds of the discs' edges cross", () => {
+    squares = Layer(List.filled_by(500, j => box(55 * j, -2000, 55 * j + 4000, 2000)))
+    squares.search(:within, land()).size == 500
+  })
 }
 
 fn wavy_rows() -> List<Point> {
