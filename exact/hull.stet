@@ -42,8 +42,11 @@ pub fn Hull.may_meet(self, box: Bounds) -> Bool {
     corners_are_extreme(@heading, box, point)
   }
 
-  @bounds.meets(box)
-    and box.corners().any(corner => @heading.turn_to(Segment(@leftmost, corner)) <= 0)
+  if not @bounds.meets(box) { return false }
+
+  // Level or upright lines are only the sides of the hull's own box.
+  if @heading.start.x == @heading.end.x or @heading.start.y == @heading.end.y { return true }
+  box.corners().any(corner => @heading.turn_to(Segment(@leftmost, corner)) <= 0)
     and box.corners().any(corner => @heading.turn_to(Segment(@rightmost, corner)) >= 0)
 }
 
