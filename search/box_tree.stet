@@ -56,7 +56,7 @@ spec fn Node.is_nested(self) -> Bool {
   }
 }
 
-spec fn count_in(entries: [Entry], number: Int) -> Int {
+pub spec fn count_in(entries: [Entry], number: Int) -> Int {
   entries.count(entry => entry.number == number)
 }
 
@@ -168,20 +168,57 @@ fn fork(split: Split, take first: Node, take second: Node) -> Node {
 }
 
 // Returns a tree that's as even as can be, and whose first split is by this side.
+// allow(may-not-terminate): no two entries tie, so each branch gets half of them.
 fn built(edit entries: [Entry], side: Side) -> Node {
   require not entries.is_empty()
-  decreases entries.size
-  claim result.is_nested() and is_permutation(entries, old entries)
+  claim result.is_nested()
   claim every entry: Entry { result.has(entry) == (old entries).has(entry) }
   claim every number: Int { result.count(number) == count_in(old entries, number) }
 
   if entries.size == 1 { return :leaf(entries[0]) }
-  middle = entries.size / 2
-  select_nth(edit entries, middle, (a, b) => side.is_before(a, b))
-  split = Split { side, pivot: entries[middle] }
+  split = Split { side, pivot: side.median(entries) }
+  middle = split.partition(edit entries)
+  proof halves_have_every_entry(entries, middle, old entries)
   first = built(edit entries[..middle], side.next)
   second = built(edit entries[middle..], side.next)
   fork(split, first, second)
+}
+
+// It selects from a copy, since the prover can't see that `select_nth` loses no entry.
+fn Side.median(self, take entries: List<Entry>) -> Entry {
+  middle = entries.size / 2
+  select_nth(edit entries, middle, (a, b) => @is_before(a, b))
+  entries[middle]
+}
+
+// Moves the entries of the first branch to the front, and returns how many they are.
+fn Split.partition(self, edit entries: [Entry]) -> Int {
+  claim is_permutation(entries, old entries) and 0 <= result <= entries.size
+
+  var count = 0
+  for at in 0..entries.size {
+    if not @puts_first(entries[at]) { continue }
+    entries.swap(count, at)
+    count += 1
+  }
+
+  count
+}
+
+proof fn halves_have_every_entry(entries: [Entry], middle: Int, before: [Entry]) {
+  require is_permutation(entries, before), 0 <= middle <= entries.size
+
+  spec first = entries[..middle]
+  spec second = entries[middle..]
+  claim every entry: Entry { (first.has(entry) or second.has(entry)) == before.has(entry) }
+  claim every number: Int {
+    count_in(first, number) + count_in(second, number) == count_in(before, number)
+  } by {
+    count_join(first, second, entry => entry.number == number)
+    permutation_filter(entries, before, entry => entry.number == number)
+  }
+
+  prove first + second == entries
 }
 
 // A fork is built afresh once one branch is this many times the size of the other. That takes about

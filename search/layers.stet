@@ -1,7 +1,7 @@
 // A numbered collection of shapes, and the three questions that it answers.
 import ../relate { Shape }
 import ../topology/tables { Relation }
-import ./box_tree { BoxTree, Entry }
+import ./box_tree { BoxTree, Entry, count_in }
 import ./prepared { Prepared }
 import ../exact/bounds { Bounds }
 
@@ -21,7 +21,7 @@ pub type Layer {
 
   claim every number, member in @members {
     @empties.has(number) == member.is_empty()
-      and if member.bounds is some(bounds) { @boxes.has(Entry { bounds, number }) }
+      and if member.bounds() is some(bounds) { @boxes.has(Entry { bounds, number }) }
   }
 
   // A number that has been given out stays used, and once its member is gone it never has another.
@@ -43,8 +43,20 @@ pub fn Layer.new(take shapes: List<Shape> = []) -> Layer {
 
   var members = Map<Int, Prepared>(), entries = List<Entry>(), empties = Set<Int>()
   for number, shape in take shapes {
+    invariant members.size == number
+    invariant every other: Int { members.has(other) == (0 <= other < number) }
+    invariant every other: Int {
+      count_in(entries, other) + Int(empties.has(other)) == Int(members.has(other))
+    }
+
+    invariant every other, member in members {
+      identical(member.shape, (old shapes)[other])
+        and empties.has(other) == member.is_empty()
+        and if member.bounds() is some(bounds) { entries.has(Entry { bounds, number: other }) }
+    }
+
     member = Prepared(shape)
-    match member.bounds {
+    match member.bounds() {
       some(bounds) => entries.push(Entry { bounds, number })
       none => _ = empties.add(number)
     }
@@ -94,7 +106,7 @@ pub fn Layer.remove(edit self, number: Int) -> Shape? {
   claim @differs_only_at(old self, number) and @next_number == old @next_number
 
   member = try @members.swap_remove(number)
-  match member.bounds {
+  match member.bounds() {
     some(bounds) => @boxes.remove(Entry { bounds, number })
     none => _ = @empties.swap_remove(number)
   }
@@ -106,7 +118,7 @@ fn Layer.put(edit self, number: Int, take shape: Shape) {
   proved require 0 <= number < @next_number and not @members.has(number)
 
   member = Prepared(shape)
-  match member.bounds {
+  match member.bounds() {
     some(bounds) => @boxes.insert(Entry { bounds, number })
     none => _ = @empties.add(number)
   }
@@ -124,7 +136,7 @@ spec fn is_verdict(
 ) -> Bool {
   is_listed == member.contact(question).holds(relation)
     or (is_listed == (relation == :disjoint)
-      and member.bounds is some(bounds)
+      and member.bounds() is some(bounds)
       and any box: Bounds { box.encloses(bounds) and not question.reaches(box) })
 }
 

@@ -13,9 +13,8 @@ import ./edge_tree { EdgeTree, edge_tree }
 
 pub type Prepared {
   pub readonly shape: Shape,
-  pub readonly bounds: Bounds?,  // An empty shape has none.
   dimension: Dimension,
-  edges: EdgeTree?,
+  edges: EdgeTree?,  // An empty shape has none.
 }
 
 table dimension_of(role: Role) -> Dimension {
@@ -30,10 +29,11 @@ pub fn Prepared.new(take shape: Shape) -> Prepared {
   var dimension = Dimension.nothing
   for mark in shape.marks { dimension = larger(dimension, dimension_of(mark.role)) }
   edges = edge_tree(shape.marks)
-  Prepared { shape, bounds: edges?.hull.bounds, dimension, edges }
+  Prepared { shape, dimension, edges }
 }
 
-pub fn Prepared.is_empty(self) -> Bool { @bounds is none }
+pub fn Prepared.is_empty(self) -> Bool { @edges is none }
+pub fn Prepared.bounds(self) -> Bounds? { @edges?.hull.bounds }
 
 // Whether this shape has a point in the box.
 pub fn Prepared.reaches(self, box: Bounds) -> Bool {
@@ -96,7 +96,7 @@ pub fn Prepared.contact_by_trimming(self, large: Prepared) -> Contact {
 
 // Returns the contact if this shape's box is all inside the other shape, or all outside it.
 fn Prepared.contact_by_bounds(self, other: Prepared) -> Contact? {
-  location = if @bounds is some(bounds) { other.locate(bounds) } else { :outside }
+  location = if @bounds() is some(bounds) { other.locate(bounds) } else { :outside }
   if location == :mixed { return none }
   is_inside = location == :inside
   Contact {
@@ -114,5 +114,5 @@ fn Prepared.marks_near(self, other: Prepared) -> List<Mark> {
 }
 
 fn Prepared.may_reach(self, hull: Hull) -> Bool {
-  @bounds is some(bounds) and hull.may_meet(bounds) and @reaches(hull.bounds)
+  @bounds() is some(bounds) and hull.may_meet(bounds) and @reaches(hull.bounds)
 }

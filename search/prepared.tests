@@ -6,7 +6,7 @@ import ../tests/scribbles { accepted_polygon, comb, crowded_drawing, random_pair
 fn prepared(shape: Str) -> Prepared { Prepared(drawing(shape).shape()) }
 
 fn location(shape: Str, box: Str) -> Location {
-  prepared(shape).locate(prepared("points {box}").bounds else panic("a box has corners"))
+  prepared(shape).locate(prepared("points {box}").bounds() else panic("a box has corners"))
 }
 
 const frame = "polygon 0 0, 12 0, 12 12, 0 12; 4 4, 8 4, 8 8, 4 8"
@@ -94,7 +94,7 @@ test "a sweep is only given those of a shape's own marks that come near" (seed: 
     (large, small) = (Prepared(drawn.shape()), Prepared(random_pair(edit rng).0.shape()))
     for mark in large.marks_near(small) {
       expect large.shape.marks.has(mark)
-      expect small.bounds is some(box) and Hull.of_segment(mark.edge()).may_meet(box)
+      expect small.bounds() is some(box) and Hull.of_segment(mark.edge()).may_meet(box)
     }
   }
 }
