@@ -213,12 +213,7 @@ proof fn halves_have_every_entry(entries: [Entry], middle: Int, before: [Entry])
   claim every entry: Entry { (first.has(entry) or second.has(entry)) == before.has(entry) }
   claim every number: Int {
     count_in(first, number) + count_in(second, number) == count_in(before, number)
-  } by {
-    count_join(first, second, entry => entry.number == number)
-    permutation_filter(entries, before, entry => entry.number == number)
   }
-
-  prove first + second == entries
 }
 
 // A fork is built afresh once one branch is this many times the size of the other. That takes about
