@@ -150,37 +150,55 @@ and 0.5 to 2.5 s to relate, or about 9 s and 13 s if they're all long, ragged te
 500 MB. A million crossings take 1 to 2 s, or 5 to 12 s with 60-bit coordinates. Every call reads
 all of both shapes, so to search many shapes, use a layer.
 
-A layer passes over the members whose bounding boxes the question doesn't reach, and reads only the
-part of a large shape that's near a small one. slow/timed_layers.stet measured these on one core of
-a noisy machine. They include making the shapes and layers.
+A layer passes over the members whose bounding boxes the question doesn't reach, whatever the units
+of each axis, and reads only the part of a large shape that's near a small one.
+slow/timed_layers.stet measured these on one core of a noisy machine. They include making the shapes
+and layers.
 
 | Job | Time |
 |-|-|
-| 100,000 searches by point, among 100,000 parcels and four long roads | 0.5 to 0.6 s |
-| 100,000 additions, replacements or removals there, each with a search | 1.1 to 1.5 s |
-| A join of 100,000 points with those parcels | 0.5 to 0.6 s |
-| The pairs that touch, and those that overlap, among 40,000 tiles | 0.9 to 1.3 s |
-| 100,000 small squares well inside a county of 50,000 vertices | 0.3 to 0.8 s |
-| 100,000 points, all on its border | 0.8 to 1.6 s |
-| 100,000 short lines, all across its border | 1.1 to 1.9 s |
-| 100,000 small squares, all across its border | 1.3 to 2.3 s |
+| 100,000 searches by point, among 100,000 parcels and four long roads | 0.4 to 0.6 s |
+| 100,000 additions, replacements or removals there, each with a search | 1.0 to 1.4 s |
+| A join of 100,000 points with those parcels | 0.4 to 0.7 s |
+| The pairs that touch, and those that overlap, among 40,000 tiles | 0.8 to 1.3 s |
+| 100,000 small squares well inside a county of 50,000 vertices | 0.3 to 0.6 s |
+| 100,000 points, all on its border | 0.3 to 0.6 s |
+| 100,000 short lines, all across its border | 0.3 to 0.7 s |
+| 100,000 small squares, all across its border | 0.6 to 0.8 s |
+| The pairs that overlap, and those that intersect, among 100,000 empty members | Under 0.1 s |
+| A join of a timeline's 100,000 events with its 10,000 lanes | 0.2 to 0.4 s |
+| 500 squares inside one shape of 1,500 overlapping discs | Up to 0.2 s |
+| 50,000 points on the edge of a wavy comb of as many vertices | 0.3 to 0.4 s |
+| 500 points on the edge of a spiral of 50,000 vertices | About 0.1 s |
+| 12,000 small squares on the edges of one shape of 6,000 nested bands | 1.3 to 1.4 s |
 
 Each of the county's ranges covers both one search of the small shapes, and 100,000 searches of a
-layer that holds the county. A layer of a million parcels takes about 3 s and 1.2 GB to make.
+layer that holds the county. A layer of a million parcels takes about 3 s and 1 GB to make.
+
+Edits take a few microseconds on average, and up to twice as long if they move steadily across the
+map. Now and then one rebuilds much of the index, which takes less time than making the layer did.
 
 This input is slower:
 
 - **Many searches by the same large shape.** Each search first indexes the shape that it's given,
   which takes about 20 ms at 50,000 vertices. Keep that shape in a layer of its own, and `join`.
-- **Many bounding boxes that overlap,** such as those of thousands of long, slanted lines, whether
-  they're members or the pieces of one shape. Each is looked at, so a search among 25,000 takes
-  about 1.5 ms. One among 100,000 very long, level lines that lie close together, with ragged
-  ends, takes about as long.
-- **A shape that winds around the question many times.** A small square takes about 0.4 ms against a
-  spiral of 100 turns, and 12 ms against 12,000 rings that lie inside one another.
-- **Two large shapes.** If their boxes overlap, the pair may take as long as `relate` does, or longer
-  if they're also of the kinds above. A simple polygon over much of a large shape reads all of that
-  part.
+- **Many members whose bounding boxes overlap.** Each is looked at, so a search among 25,000 long,
+  slanted lines takes about 10 ms, and so does one among 6,000 nested bands that are each a member.
+  They're quick as the pieces of one shape.
+- **Very many long, thin questions.** A strip across n members looks at about √n of their boxes, so
+  a join of 100,000 events with 100,000 lanes takes 2 to 4 s.
+- **Thousands of members piled in one place.** They're compared pair by pair, so finding that no two
+  of 5,000 copies of a point touch takes about 3 s.
+- **The pairs among many nested contour lines.** Each line is compared with all those inside it, so
+  1,000 circles of 500 edges take about a minute.
+- **Comparing two shapes, however far apart, when one crosses itself very often.** `relate` takes
+  about 10 s on a track of 500 laps and a distant point.
+- **A question that hundreds of a shape's edges pass through, if they cross each other.** A layer
+  stops at each of their crossings, unless the question's bounding box is deep inside overlapping
+  polygons. A square across that track takes about 35 ms, and so does one of side 4,000 across the
+  rim of the 1,500 discs, whose radius is 5,000.
+- **Two large shapes.** If their boxes overlap, the pair may take as long as `relate` does, or a
+  little longer. A simple polygon over much of a large shape reads all of that part.
 
 ## What's proved, and what's tested
 
@@ -243,8 +261,11 @@ other GIS tool has been compared.
 - Reordering the pieces changes nothing, and copies stretched over all of `Int` have the same table.
 - After random changes, a layer's three questions are compared with `relate` on each pair, for all
   ten relations. That's done for small, many-piece and huge shapes, and so is the layer's comparison
-  of a single pair. test/layers.stet checks the answers of the large jobs above, apart from those on
-  the border. slow/timed_layers.stet, which is run by hand, checks them all, and their times.
+  of a single pair. The scripts in test/ check the answers of the jobs in the table above, apart
+  from those on the county's border. slow/timed_layers.stet, which is run by hand, checks them all,
+  and their times.
+- A layer's work is counted: the members that a question looks at, the boxes that a thin strip tests
+  at any scale and after edits, and the edges that are looked at or swept near a small shape.
 - At 100,000 vertices, test/large.stet checks the tables of six regular patterns, and one test
   checks the examples of a ragged pair.
 - The work of keeping 1.7 million edges in order is counted. slow/mirrored.stet, which is run by

@@ -1,5 +1,8 @@
 # Reviews
 
+The five bugs below have since been mended, and the owner has settled every question as the program
+behaves. NOTES.md has those rules, and README.md has today's times.
+
 ## 2027-01-08, of commit 2ff6faf
 
 Two bugs, both in a layer's speed. No wrong answer or panic was seen.
