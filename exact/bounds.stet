@@ -1,5 +1,4 @@
 // Upright boxes.
-import arrays
 import ./grid { Point }
 
 // A box includes its border, and may have no width or height.
@@ -22,9 +21,9 @@ pub fn Bounds.corners(self) -> [Point; 4] {
 }
 
 // The quarters share their borders, so they have every point of the box, whole or not.
-pub fn Bounds.quarters(self) -> [Bounds; 4] {
+pub fn Bounds.quarters(self) -> List<Bounds> {
   middle = Bounds(Point(Int((i128(@left) + @right) / 2), Int((i128(@bottom) + @top) / 2)))
-  arrays.map(@corners(), corner => middle.union(Bounds(corner)))
+  @corners().map(corner => middle.union(Bounds(corner)))
 }
 
 // Returns the smallest box around both.
