@@ -166,11 +166,11 @@ and layers.
 | 100,000 short lines, all across its border | 0.3 to 0.7 s |
 | 100,000 small squares, all across its border | 0.6 to 0.8 s |
 | The pairs that overlap, and those that intersect, among 100,000 empty members | Under 0.1 s |
-| A join of a timeline's 100,000 events with its 10,000 lanes | 0.2 to 0.4 s |
-| 500 squares inside one shape of 1,500 overlapping discs | Up to 0.2 s |
-| 50,000 points on the edge of a wavy comb of as many vertices | 0.3 to 0.4 s |
+| A join of a timeline's 100,000 events with its 10,000 lanes | 0.2 to 0.6 s |
+| 500 squares inside one shape of 1,500 overlapping discs | Up to 0.3 s |
+| 50,000 points on the edge of a wavy comb of as many vertices | 0.3 to 0.6 s |
 | 500 points on the edge of a spiral of 50,000 vertices | About 0.1 s |
-| 12,000 small squares on the edges of one shape of 6,000 nested bands | 1.3 to 1.4 s |
+| 12,000 small squares on the edges of one shape of 6,000 nested bands | 1.3 to 2.1 s |
 
 Each of the county's ranges covers both one search of the small shapes, and 100,000 searches of a
 layer that holds the county. A layer of a million parcels takes about 3 s and 1 GB to make.
