@@ -35,8 +35,9 @@ demo/main.stet is a longer example: `stet build demo/main.stet -o tmp/demo && tm
 
 `Shape(points: […], polylines: […], polygons: [Polygon { shell, holes }, …])` makes the union of any
 number of these, and each list is optional. They may overlap, and a border between two of the
-polygons is interior. The boundary of several polylines is where an odd number of their ends meet.
-Polygons hide the lines under them, and lines hide the points.
+polygons is interior. The boundary of several polylines is where an odd number of their ends meet,
+so a polyline that's listed twice has none. Polygons hide the lines under them, and lines hide the
+points. A vertex that repeats the one before it is ignored.
 
 A ring may run either way, and needn't repeat its first vertex. Rings may touch at points. A shell
 may have a cut: an edge that it retraces, with its inside on both sides. Making a shape fails with
@@ -82,8 +83,9 @@ An example always lies in both of its parts. It's chosen in three steps:
    the first from the left, and a point in the middle of it.
 2. Round each coordinate to the nearest whole number. A half goes up, so 15/2 becomes 8, and -5/2
    becomes -2.
-3. If the rounded point is in both parts, it's the example. Otherwise the example is the point from
-   step 1, with neither coordinate rounded.
+3. If the rounded point is in both parts, it's the example, even if it has landed on another piece
+   of their meeting. Otherwise the example is the point from step 1, with neither coordinate
+   rounded. No other whole point is tried.
 
 The example for the two exteriors is one step left of the leftmost vertex, or (0, 0) if there's
 none.
