@@ -48,6 +48,14 @@ test related {
   "{rail} + line 3 0, 3 3", "points 3 0"                 => "FF10F0FF2 [touches, covers]"
 }
 
+// So each copy of a polyline counts.
+const stub = "line 0 0, 4 0"
+
+test related {
+  "{stub} + {stub}", "points 0 0"          => "0F1FFFFF2 [contains, covers]"
+  "{stub} + {stub} + {stub}", "points 0 0" => "FF10F0FF2 [touches, covers]"
+}
+
 // Polygons.
 test related {
   square, "polygon 7 0, 9 0, 9 9"      => "FF2FF1212 [disjoint]"
@@ -60,6 +68,15 @@ test related {
   square, frame                        => "212F1FFF2 [contains, covers]"
   frame, frame                         => "2FFF1FFF2 [equals, contains, within, covers, covered_by]"
   frame, "polygon 2 2, 4 2, 4 4, 2 4"  => "FF2F112F2 [touches]"
+}
+
+// A hole may split a polygon's interior into pieces.
+const diamond = "4 0, 8 4, 4 8, 0 4"
+const four_corners = "polygon 0 0, 8 0, 8 8, 0 8; {diamond}"
+
+test related {
+  four_corners, "line 1 1, 7 1"     => "1020F11F2 [crosses]"
+  four_corners, "polygon {diamond}" => "FF2F112F2 [touches]"
 }
 
 // A shape is the union of its pieces.
@@ -108,6 +125,35 @@ test "a refusal names the piece at fault" {
   })
 
   expect drawing("{square} + {frame}; 7 7, 8 7, 7 8").shape() fails :misplaced_hole(1, _)
+}
+
+fn refusal_of(shape: Str) -> Text {
+  _ = drawing(shape).shape() catch refusal {
+    return if refusal is :misplaced_hole(polygon, at) {
+      "misplaced in polygon {polygon} at {at}"
+    } else {
+      "{refusal}"
+    }
+  }
+
+  "accepted"
+}
+
+const yard = "polygon 0 0, 10 0, 10 10, 0 10"
+
+test "two holes may not share a wall, though one hole may take the place of both" {
+  expect refusal_of("{yard}; 2 2, 4 2, 4 4, 2 4; 4 2, 6 2, 6 4, 4 4")
+    == "misplaced in polygon 0 at (4, 3)"
+  expect related("{yard}; 2 2, 6 2, 6 4, 2 4", "points 4 3") == "FF2FF10F2 [disjoint]"
+}
+
+test "polylines are refused before polygons, and each ring before how the holes are placed" {
+  expect refusal_of("{stub} + line 1 1, 1 1 + polygon 0 0, 3 3, 3 0, 0 3")
+    == "polyline 1 needs two different points"
+
+  strayed = "{yard}; 20 20, 22 20, 22 22, 20 22"
+  expect refusal_of("{strayed}; 1 1, 2 2, 3 3") == "hole 1 of polygon 0 encloses no area"
+  expect refusal_of(strayed) == "misplaced in polygon 0 at (21, 20)"
 }
 
 fn outcome(make: fn() -> Shape fails InvalidShape) -> (Shape?, InvalidShape?) {

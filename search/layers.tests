@@ -1,6 +1,7 @@
 // The answers in these tests were worked out by hand.
 import random { Rng }
 import ../exact/grid { Point }
+import ../relate { Polygon }
 import ../tests/notation { rectangle }
 
 fn point(x: Int, y: Int) -> Shape { Shape.point(Point(x, y)) }
@@ -76,6 +77,50 @@ test "a layer that's been emptied still gives out new numbers, and so does a cop
   expect layer.add(point(1, 1)) == 1
   expect other.size() == 0
   expect other.add(point(2, 2)) == 1
+}
+
+test "a copy of a layer and its original are changed separately" {
+  var original = Layer([point(1, 1), point(2, 2)])
+  var other = copy original
+  _ = original.remove(0)
+  _ = other.replace(1, point(1, 1))
+  expect original.search(:equals, point(1, 1)) == []
+  expect other.search(:equals, point(1, 1)) == [0, 1]
+  expect original.search(:equals, point(2, 2)) == [1]
+  expect original.add(point(3, 3)) == 2 and other.add(point(3, 3)) == 2
+}
+
+test "a member may become empty, or stop being empty" {
+  var layer = Layer([Shape(), box(0, 0, 4, 4), Shape()])
+  expect layer.pairs(:equals) == [(0, 2)]
+  _ = layer.replace(0, box(0, 0, 4, 4))
+  _ = layer.replace(1, Shape())
+  expect layer.pairs(:equals) == [(1, 2)]
+  expect layer.search(:contains, point(2, 2)) == [0]
+  _ = layer.remove(2)
+  expect layer.search(:equals, Shape()) == [1]
+  expect layer.add(Shape()) == 3
+}
+
+// Returns the relations that searches find between a member of these polygons and the shape.
+fn relations_found(polygons: [Polygon], shape: Shape) -> List<Relation> {
+  layer = Layer([Shape(polygons: polygons)])
+  Relation.all.filter(relation => layer.search(relation, shape) == [0])
+}
+
+test "the walls between a member's polygons are inside it, until one polygon is left out" {
+  var row = List.filled_by(10, i => Polygon { shell: rectangle(10 * i, 0, 10 * i + 10, 10) })
+  corridor = box(5, 2, 95, 8)
+  wall = Shape.polyline([Point(50, 0), Point(50, 10)])
+  room = box(50, 0, 60, 10)
+  for shape in [corridor, wall, room] {
+    expect relations_found(row, shape) == [:intersects, :contains, :covers]
+  }
+
+  _ = row.remove(5)
+  expect relations_found(row, corridor) == [:intersects, :overlaps]
+  expect relations_found(row, wall) == [:intersects, :touches, :covers]
+  expect relations_found(row, room) == [:intersects, :touches]
 }
 
 const low = Int.min_value()
