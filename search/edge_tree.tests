@@ -1,8 +1,8 @@
 import math { tau }
 import random { Rng }
 import ../sweep/marks { ring_marks, sort_marks }
+import ../tests/depths { depth_below }
 import ../tests/notation { drawing }
-import ../tests/pairwise { depth_below }
 import ../tests/scribbles { crowded_drawing }
 
 fn tree_of(marks: [Mark]) -> EdgeTree { edge_tree(marks) else panic("the shape isn't empty") }

@@ -1,8 +1,8 @@
 import random { Rng }
 import ../exact/fraction { ExactPoint, exact_point }
 import ../relate { Shape }
+import ../tests/depths { depth_below }
 import ../tests/notation { path }
-import ../tests/pairwise { depth_below }
 import ../tests/scribbles { crowded_drawing, random_pair }
 import ./marks { polyline_marks, ring_marks, sort_marks }
 

@@ -2,7 +2,6 @@
 import random { Rng }
 import ../relate { Layer, Point, Polygon, Relation, Shape, Table }
 import ../search/prepared { Prepared }
-import ../sweep/marks { Mark }
 import ../topology/tables { contact_of }
 import ./notation { Drawing, moved }
 import ./scribbles { comb, crowded_drawing, random_pair }
@@ -152,13 +151,4 @@ test "nor its contact with itself, its own pieces, its rings and what fills its 
   for _ in 0..8 {
     expect_right_contact(shape, pieces[rng.below(pieces.size)].shape())
   }
-}
-
-// Counts the floors that are straight below a point, less the ceilings, by reading every mark.
-pub fn depth_below(point: Point, marks: [Mark]) -> Int {
-  below = marks.filter(mark => {
-    mark.at.x <= point.x < mark.other_end.x and mark.edge().side_of(point) > 0
-  })
-
-  below.count(mark => mark.role == :floor) - below.count(mark => mark.role == :ceiling)
 }
