@@ -2,13 +2,9 @@
 import random { Rng }
 import ../exact/grid { Point }
 import ../relate { Polygon }
-import ../tests/notation { rectangle }
+import ../tests/rectangles { box, rectangle }
 
 fn point(x: Int, y: Int) -> Shape { Shape.point(Point(x, y)) }
-
-fn box(left: Int, bottom: Int, right: Int, top: Int) -> Shape {
-  Shape.polygon(rectangle(left, bottom, right, top))
-}
 
 fn town() -> Layer {
   Layer([

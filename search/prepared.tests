@@ -1,6 +1,7 @@
 import random
 import ../relate { Polygon }
-import ../tests/notation { Drawing, drawing, moved, rectangle }
+import ../tests/notation { Drawing, drawing, moved }
+import ../tests/rectangles { rectangle }
 import ../tests/scribbles { accepted_polygon, comb, crowded_drawing, random_pair }
 
 fn prepared(shape: Str) -> Prepared { Prepared(drawing(shape).shape()) }

@@ -1,11 +1,8 @@
 // More jobs like those in layers.stet, on input that's hard to index. slow/timed_layers.stet holds
 // each to ten seconds.
 import relate { Layer, Point, Shape }
+import ../tests/rectangles { box }
 import ./layers { Jobs }
-
-pub fn box(left: Int, bottom: Int, right: Int, top: Int) -> Shape {
-  Shape.polygon([Point(left, bottom), Point(right, bottom), Point(right, top), Point(left, top)])
-}
 
 fn empty_shapes(count: Size) -> List<Shape> { List.filled(count, Shape()) }
 

@@ -1,12 +1,9 @@
 // Relates large shapes whose tables are known, and prints how long each pair took. Each would be
 // quadratic for some simpler method. The argument, if any, is about how many vertices a shape has.
 import relate { Point, Polygon, Shape }
+import ../tests/rectangles { rectangle }
 
 data WrongTable { name: Text, found: Text }
-
-fn box(x: Int, y: Int, side: Int) -> List<Point> {
-  [Point(x, y), Point(x + side, y), Point(x + side, y + side), Point(x, y + side)]
-}
 
 // Two of these share a zigzag border, if their far sides are either side of it.
 fn country(vertices: Size, far_side: Int) -> Shape {
@@ -24,7 +21,10 @@ fn saw(vertices: Size, far_side: Int) -> Shape {
 }
 
 fn tiles(across: Size) -> List<List<Point>> {
-  List.filled_by(across * across, i => box(2 * (i % across) + 1, 2 * (i / across) + 1, 1))
+  List.filled_by(across * across, i => {
+    (left, bottom) = (2 * (i % across) + 1, 2 * (i / across) + 1)
+    rectangle(left, bottom, left + 1, bottom + 1)
+  })
 }
 
 // Every line with a slope of 1 crosses every line with a slope of -1.
@@ -51,7 +51,7 @@ fn main() {
 
   across = (size / 4).isqrt()
   check_pair("plugged holes", "FF2F112F2", () => {
-    sieve = Shape.polygon(box(0, 0, 2 * across + 1), tiles(across))
+    sieve = Shape.polygon(rectangle(0, 0, 2 * across + 1, 2 * across + 1), tiles(across))
     (sieve, Shape(polygons: tiles(across).map(shell => Polygon { shell })))
   })
 

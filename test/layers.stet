@@ -2,6 +2,7 @@
 // making its shapes and layers. slow/timed_layers.stet runs more jobs, and holds all to ten
 // seconds.
 import relate { InvalidShape, Layer, Point, Relation, Shape }
+import ../tests/rectangles { square }
 
 const count = 100_000
 
@@ -19,11 +20,6 @@ pub fn Jobs.check_job(self, job: Str, is_right: fn() -> Bool fails InvalidShape)
 }
 
 fn numbers() -> List<Int> { List.filled_by(count, i => i) }
-
-fn square(at: Point, side: Int) -> Shape {
-  Point { x, y } = at
-  Shape.polygon([at, Point(x + side, y), Point(x + side, y + side), Point(x, y + side)])
-}
 
 // The parcels tile a map that's 4,000 by 2,500.
 fn in_parcel(i: Int, right: Int, up: Int) -> Point {

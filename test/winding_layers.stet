@@ -2,7 +2,7 @@
 // passes them many times. slow/timed_layers.stet holds each to ten seconds.
 import math { tau }
 import relate { Layer, Point, Polygon, Relation, Shape }
-import ./awkward_layers { box }
+import ../tests/rectangles { box }
 import ./layers { Jobs }
 
 fn rounded(number: F64) -> Int { number.round().to_int() else panic("the shapes aren't huge") }

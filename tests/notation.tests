@@ -17,10 +17,6 @@ pub fn polygon(text: Str) -> Polygon {
   Polygon { shell: rings[0], holes: rings[1..] }
 }
 
-pub fn rectangle(left: Int, bottom: Int, right: Int, top: Int) -> List<Point> {
-  [Point(left, bottom), Point(right, bottom), Point(right, top), Point(left, top)]
-}
-
 // What a Shape is made from, before it's checked.
 pub data Drawing {
   points: List<Point> = [],

@@ -1,13 +1,10 @@
 // How examples are rounded, in cases that were worked out by hand.
 import ../relate { Layer, Part, Point, Shape, Table }
-import ./notation { drawing, rectangle }
+import ./notation { drawing }
+import ./rectangles { box }
 
 const least = Int.min_value()
 const most = Int.max_value()
-
-fn box(left: Int, bottom: Int, right: Int, top: Int) -> Shape {
-  Shape.polygon(rectangle(left, bottom, right, top))
-}
 
 fn related(first: Str, second: Str) -> Table {
   drawing(first).shape().relate(drawing(second).shape())
