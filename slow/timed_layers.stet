@@ -1,16 +1,15 @@
-// Each job on a large layer has to take under ten seconds. That needs an optimized build, so the
-// gate doesn't run this:
+// Runs every timed job in test/, with the limit for an optimized build. The gate doesn't run this:
 // `stet build slow/timed_layers.stet -o tmp/timed_layers && tmp/timed_layers`.
-import ../test/awkward_layers { check_awkward_layers }
-import ../test/layers { Jobs }
-import ../test/winding_layers { check_winding_layers }
+import ../test/jobs { optimized }
+import ../test/long_borders { check_borders, check_county }
+import ../test/many_members { check_many_members }
+import ../test/timelines { check_timelines }
+import ../test/winding_shapes { check_winding_shapes }
 
 fn main() {
-  jobs = Jobs { time_limit: 10s }
-  jobs.check_parcels()
-  jobs.check_county_boxes()
-  jobs.check_inland()
-  jobs.check_borders()
-  check_awkward_layers(jobs)
-  check_winding_layers(jobs)
+  check_many_members(optimized)
+  check_timelines(optimized)
+  check_county(optimized)
+  check_borders(optimized)
+  check_winding_shapes(optimized)
 }

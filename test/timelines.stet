@@ -1,28 +1,8 @@
-// More jobs like those in layers.stet, on input that's hard to index. slow/timed_layers.stet holds
-// each to ten seconds.
+// Timed jobs on a timeline, whose lanes are long and thin, and whose axes have very different
+// units.
 import relate { Layer, Point, Shape }
 import ../tests/rectangles { box }
-import ./layers { Jobs }
-
-fn empty_shapes(count: Size) -> List<Shape> { List.filled(count, Shape()) }
-
-fn check_empty_members(jobs: Jobs) {
-  jobs.check_job("pairs of empty members", () => {
-    layer = Layer(empty_shapes(100_000))
-    layer.pairs(:overlaps).is_empty() and layer.pairs(:intersects).is_empty()
-  })
-
-  jobs.check_job("pairs of tiles and empty members", () => {
-    tiles = List.filled_by(40_000, i => {
-      (x, y) = (i % 200 * 10, i / 200 * 10)
-      box(x, y, x + 10, y + 10)
-    })
-
-    layer = Layer(tiles + empty_shapes(20_000))
-    layer.pairs(:touches).size == 158_802
-      and layer.search(:equals, Shape()) == List.filled_by(20_000, i => 40_000 + i)
-  })
-}
+import ./jobs { Jobs, unoptimized }
 
 // A timeline has milliseconds along one axis, and a lane for each row along the other.
 type Axis = x | y
@@ -44,7 +24,7 @@ fn lanes(time: Axis) -> Layer {
   }))
 }
 
-fn check_timelines(jobs: Jobs) {
+pub fn check_timelines(jobs: Jobs) {
   expected = List.filled_by(100_000, i => (i, lane_of(i)))
   for time in Axis.all {
     jobs.check_job("a join of events with lanes, with time along {time}", () => {
@@ -59,10 +39,4 @@ fn check_timelines(jobs: Jobs) {
   })
 }
 
-pub fn check_awkward_layers(jobs: Jobs) {
-  check_empty_members(jobs)
-  check_timelines(jobs)
-}
-
-// The gate doesn't optimize a script, so this limit only catches a job that has gone quadratic.
-fn main() { check_awkward_layers(Jobs { time_limit: 60s }) }
+fn main() { check_timelines(unoptimized) }

@@ -1,9 +1,8 @@
-// More jobs like those in layers.stet, with a large shape that winds around the small ones, or
-// passes them many times. slow/timed_layers.stet holds each to ten seconds.
+// Timed jobs with a large shape that winds around the small ones, or passes them many times.
 import math { tau }
 import relate { Layer, Point, Polygon, Relation, Shape }
 import ../tests/rectangles { box }
-import ./layers { Jobs }
+import ./jobs { Jobs, unoptimized }
 
 fn rounded(number: F64) -> Int { number.round().to_int() else panic("the shapes aren't huge") }
 
@@ -111,12 +110,11 @@ fn check_bands(jobs: Jobs) {
   })
 }
 
-pub fn check_winding_layers(jobs: Jobs) {
+pub fn check_winding_shapes(jobs: Jobs) {
   check_discs(jobs)
   check_comb(jobs)
   check_spiral(jobs)
   check_bands(jobs)
 }
 
-// The gate doesn't optimize a script, so this limit only catches a job that has gone quadratic.
-fn main() { check_winding_layers(Jobs { time_limit: 60s }) }
+fn main() { check_winding_shapes(unoptimized) }
