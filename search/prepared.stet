@@ -7,7 +7,7 @@ import ../exact/grid { Point, Segment }
 import ../exact/hull { Hull }
 import ../relate { Shape }
 import ../sweep/marks { Mark, Role, sort_marks }
-import ../topology/survey { contact_of_first, swept_contact }
+import ../topology/survey { swept_contact, trimmed_contact }
 import ../topology/tables { Contact, Dimension, Party, larger }
 import ./edge_tree { EdgeTree, edge_tree }
 
@@ -88,10 +88,7 @@ pub fn Prepared.contact(self, other: Prepared) -> Contact {
 pub fn Prepared.contact_by_trimming(self, large: Prepared) -> Contact {
   trimmed = large.marks_near(self)
   if trimmed.size == large.shape.marks.size { return swept_contact(@shape.marks, trimmed) }
-  found = contact_of_first(@shape.marks, trimmed, point => large.depth_below(point))
-
-  // Whatever was trimmed away is outside this shape.
-  Contact { ..found, second: Party { dimension: large.dimension, sticks_out: true } }
+  trimmed_contact(@shape.marks, trimmed, large.dimension, point => large.depth_below(point))
 }
 
 // Returns the contact if this shape's box is all inside the other shape, or all outside it.

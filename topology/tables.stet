@@ -122,6 +122,11 @@ pub data Contact {
 pub data Party { dimension: Dimension, sticks_out: Bool }
 
 pub inline fn contact_of(dimension: fn(Part, Part) -> Dimension) -> Contact {
+  contact_with(party_of((ours, theirs) => dimension(theirs, ours)), dimension)
+}
+
+// The same, if the second shape's party is known. This doesn't ask about the first's exterior.
+pub inline fn contact_with(second: Party, dimension: fn(Part, Part) -> Dimension) -> Contact {
   Contact {
     shapes_meet: dimension(:interior, :interior) != :nothing
       or dimension(:interior, :boundary) != :nothing
@@ -129,7 +134,7 @@ pub inline fn contact_of(dimension: fn(Part, Part) -> Dimension) -> Contact {
       or dimension(:boundary, :boundary) != :nothing,
     common: dimension(:interior, :interior),
     first: party_of(dimension),
-    second: party_of((ours, theirs) => dimension(theirs, ours)),
+    second,
   }
 }
 
