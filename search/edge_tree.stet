@@ -124,7 +124,7 @@ fn is_below(mark: Mark, point: Point) -> Bool {
 }
 
 // Whether one of its edges or points is in the box, even in part.
-pub fn EdgeTree.meets(self, box: Bounds) -> Bool { @any(hull => hull.may_meet(box), _ => true) }
+pub fn EdgeTree.meets(self, box: Bounds) -> Bool { @any_in(box, _ => true) }
 
 // Whether at least this many edges lead out of a polygon, for a straight path that starts beside
 // the corner and stays in the box, or beside it.
@@ -132,40 +132,53 @@ pub fn EdgeTree.has_exits(self, box: Bounds, corner: Point, count: Int) -> Bool 
   require count > 0
 
   var seen = 0
-  @any(
-    hull => hull.may_meet(box),
-    mark => {
-      gain = depth_gain(mark.role)
-      if gain != 0 and gain * mark.edge().side_of(corner) >= 0 { seen += 1 }
-      seen == count
-    },
-  )
+  @any_in(box, mark => {
+    if may_be_exit(mark, corner) { seen += 1 }
+    seen == count
+  })
+}
+
+// A straight path can only leave a polygon across an edge if it starts on the polygon's side of it,
+// which is above a floor or below a ceiling. If the point is on the edge's line, then a path that
+// starts beside the point may be on either side.
+fn may_be_exit(mark: Mark, start: Point) -> Bool {
+  match mark.role {
+    :floor => mark.edge().side_of(start) >= 0
+    :ceiling => mark.edge().side_of(start) <= 0
+    :lone_point | :line_end | :line => false
+  }
+}
+
+// Whether one of the edges or points in the box is a match. It stops at the first.
+fn EdgeTree.any_in(self, box: Bounds, is_match: fn(Mark) -> Bool) -> Bool {
+  if not @hull.may_meet(box) { return false }
+  match @contents {
+    :leaf(marks) => marks.any(mark => hull_of(mark).may_meet(box) and is_match(mark))
+    :fork(_, branches) => branches.any(branch => branch.any_in(box, is_match))
+  }
 }
 
 // Returns the marks of the edges and points whose hulls pass the test, in no particular order. A
 // group is passed over if its own hull fails.
 pub fn EdgeTree.find(self, is_near: fn(Hull) -> Bool) -> List<Mark> {
   var found = List<Mark>()
-  _ = @any(is_near, mark => {
-    if mark.opens_edge() {
-      found.extend(edge_marks(mark.at, mark.other_end, mark.role))
-    } else {
-      found.push(mark)
-    }
-
-    false
-  })
-
+  @add_near(is_near, edit found)
   found
 }
 
-// Whether one of those that `find` would return is a match. It stops at the first.
-fn EdgeTree.any(self, is_near: fn(Hull) -> Bool, is_match: fn(Mark) -> Bool) -> Bool {
-  if not is_near(@hull) { return false }
+fn EdgeTree.add_near(self, is_near: fn(Hull) -> Bool, edit found: List<Mark>) {
+  if not is_near(@hull) { return }
   match @contents {
-    :leaf(marks) => marks.any(mark => {
-      is_near(Hull.of_segment(Segment(mark.at, mark.other_end))) and is_match(mark)
-    })
-    :fork(_, branches) => branches.any(branch => branch.any(is_near, is_match))
+    :leaf(marks) => for mark in marks {
+      if not is_near(hull_of(mark)) { continue }
+      if mark.opens_edge() {
+        found.extend(edge_marks(mark.at, mark.other_end, mark.role))
+      } else {
+        found.push(mark)
+      }
+    }
+    :fork(_, branches) => for branch in branches { branch.add_near(is_near, edit found) }
   }
 }
+
+fn hull_of(mark: Mark) -> Hull { Hull.of_segment(Segment(mark.at, mark.other_end)) }

@@ -40,14 +40,7 @@ pub fn visit_cells_of_first(
 ) {
   var sweep = Sweep { unread: [first, near] }
   while sweep.unread[0].first()?.at is some(vertex) and sweep.next_node() is some(node) {
-    var depths = sweep.lift_strands(node)
-    if sweep.depth_brought_by_first() is some(depth) {
-      depths[1] = depth
-    } else if node.compare(Spot(vertex)) == 0 {
-      depths[1] = depth_below(vertex)
-    }
-
-    sweep.stack_fan(depths)
+    depths = sweep.lift_and_correct_strands(node, vertex, depth_below)
     sweep.pass(node, depths, cell => if cell.covers[0].part() != :exterior { visit(node, cell) })
   }
 }
@@ -134,6 +127,28 @@ fn Sweep.lift_strands(edit self, node: Spot) -> [Int; 2] {
   }
 
   @front.before()?.depths() else [0, 0]
+}
+
+// The same, in a sweep that lacks some of the second shape's edges. A strand can only come into the
+// first shape across one of its edges or at a vertex, so that's where the second's depth is set
+// right.
+fn Sweep.lift_and_correct_strands(
+  edit self,
+  node: Spot,
+  next_vertex_of_first: Point,
+  depth_below: fn(Point) -> Int,
+) -> [Int; 2] {
+  var depths = @lift_strands(node)
+  if @depth_brought_by_first() is some(depth) {
+    depths[1] = depth
+  } else if node.compare(Spot(next_vertex_of_first)) == 0 {
+    depths[1] = depth_below(next_vertex_of_first)
+  }
+
+  // `pass` only stacks the strands that leave the node. Before that, it reads the node's cover from
+  // those that arrive, which still have any wrong depths that they were given outside.
+  @stack_fan(depths)
+  depths
 }
 
 // Returns the second shape's depth below the lifted strands, if one of them is an edge of the
