@@ -16,6 +16,8 @@ pub spec fn Bounds.encloses(self, other: Bounds) -> Bool {
   @left <= other.left and @bottom <= other.bottom and other.right <= @right and other.top <= @top
 }
 
+pub fn Bounds.bottom_left(self) -> Point { Point(@left, @bottom) }
+
 pub fn Bounds.corners(self) -> [Point; 4] {
   [Point(@left, @bottom), Point(@right, @top), Point(@right, @bottom), Point(@left, @top)]
 }

@@ -35,10 +35,13 @@ pub fn Prepared.new(take shape: Shape) -> Prepared {
 pub fn Prepared.is_empty(self) -> Bool { @edges is none }
 pub fn Prepared.bounds(self) -> Bounds? { @edges?.hull.bounds }
 
-// Whether this shape has a point in the box.
-pub fn Prepared.reaches(self, box: Bounds) -> Bool {
+// Whether this shape has a point in the box. If no edge or point is in it, then all of it is as
+// deep as its bottom left corner. Finding that depth is slow, so a caller that knows it should pass
+// it.
+pub inline fn Prepared.reaches(self, box: Bounds, corner_depth: Int? = none) -> Bool {
   edges = @edges else return false
-  edges.hull.bounds.meets(box) and (edges.meets(box) or edges.depth_below(box.corners()[0]) > 0)
+  if not edges.hull.bounds.meets(box) { return false }
+  edges.meets(box) or (corner_depth else edges.depth_below(box.bottom_left())) > 0
 }
 
 // A box and its border may be all in the interior of the shape's area, or all outside the shape.
@@ -55,10 +58,10 @@ fn Prepared.locate(self, box: Bounds, quarterings: Size = most_quarterings) -> L
   decreases quarterings
 
   edges = @edges else return :outside
-  corner = box.corners()[0]
+  corner = box.bottom_left()
   depth = edges.depth_below(corner)
   if depth == 0 {
-    return if edges.meets(box) { :mixed } else { :outside }
+    return if @reaches(box, corner_depth: depth) { :mixed } else { :outside }
   }
 
   // A straight path crosses an edge only once, so it needs an exit for each polygon that it leaves.
@@ -105,11 +108,13 @@ fn Prepared.contact_by_bounds(self, other: Prepared) -> Contact? {
 }
 
 fn Prepared.marks_near(self, other: Prepared) -> List<Mark> {
-  var marks = @edges?.find(hull => other.may_reach(hull)) else []
+  var marks = @edges?.find(hull => not other.surely_misses(hull)) else []
   sort_marks(edit marks)
   marks
 }
 
-fn Prepared.may_reach(self, hull: Hull) -> Bool {
-  @bounds() is some(bounds) and hull.may_meet(bounds) and @reaches(hull.bounds)
+// If this is true, the shape has no point in the hull, so the edges there can be trimmed away.
+fn Prepared.surely_misses(self, hull: Hull) -> Bool {
+  bounds = @bounds() else return true
+  not hull.may_meet(bounds) or not @reaches(hull.bounds)
 }
