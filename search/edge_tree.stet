@@ -5,14 +5,13 @@ import ../exact/grid { Point, Segment }
 import ../exact/hull { Hull }
 import ../sweep/marks { Mark, edge_marks }
 import ../sweep/parts { depth_gain }
+import ./depth_steps { Step, depth_at, steps_of_edge, sum_of_all_depths }
 import ./halving { halve }
 
-// A leaf has each point's mark, and the mark at the start of each edge.
+// A leaf has each point's mark, and the mark at the start of each edge. A fork has the depth that
+// its edges add to whatever is above them, and its branches.
 pub type EdgeTree { pub readonly hull: Hull, contents: Contents }
 type Contents = leaf(List<Mark>) | fork(List<Step>, List<EdgeTree>)
-
-// From this x up to the next step's, a group adds this much to the depth of whatever is above it.
-data Step { x: Int, depth: Int }
 
 // Each search makes a tree of the shape that it's given, and these keep that quick.
 const most_in_a_leaf = 16
@@ -47,7 +46,8 @@ fn grouped(edit marks: [Mark], round: Int) -> EdgeTree {
   }
 
   branches = runs.map(((start, end)) => grouped(edit marks[start..end], round + halvings_per_fork))
-  EdgeTree { hull, contents: :fork(total(branches, branch => branch.steps()), branches) }
+  steps = sum_of_all_depths(branches, branch => branch.steps())
+  EdgeTree { hull, contents: :fork(steps, branches) }
 }
 
 fn longest_edge(marks: [Mark]) -> Segment {
@@ -61,46 +61,9 @@ fn rough_length(mark: Mark) -> i128 {
 
 fn EdgeTree.steps(self) -> List<Step> {
   match @contents {
-    :leaf(marks) => total(marks, steps_of_edge)
+    :leaf(marks) => sum_of_all_depths(marks, steps_of_edge)
     :fork(steps, _) => steps
   }
-}
-
-fn steps_of_edge(mark: Mark) -> List<Step> {
-  Mark { at, other_end, role } = mark
-  if at.x == other_end.x { return [] }
-  [Step { x: at.x, depth: depth_gain(role) }, Step { x: other_end.x, depth: 0 }]
-}
-
-fn total<T>(items: [T], steps_of: fn(T) -> List<Step>) -> List<Step> {
-  require not items.is_empty()
-  decreases items.size
-
-  if items.size == 1 { return steps_of(items[0]) }
-  added(total(items[..items.size / 2], steps_of), total(items[items.size / 2..], steps_of))
-}
-
-// Most steps cancel, since one edge of a ring ends where the next starts.
-fn added(first: [Step], second: [Step]) -> List<Step> {
-  var unread = [first, second], depths = [0, 0], sum = List<Step>()
-  while next_x(unread[0], unread[1]) is some(x) {
-    for side in 0..2 {
-      if unread[side].first() is some(step) and step.x == x {
-        depths[side] = step.depth
-        unread[side] = unread[side][1..]
-      }
-    }
-
-    depth = depths[0] + depths[1]
-    if depth != (sum.last()?.depth else 0) { sum.push(Step { x, depth }) }
-  }
-
-  sum
-}
-
-fn next_x(first: [Step], second: [Step]) -> Int? {
-  x = first.first()?.x else return second.first()?.x
-  min(x, second.first()?.x else x)
 }
 
 // Returns how many polygons lie over the face that's just below the point, and a little to its
@@ -114,7 +77,7 @@ pub fn EdgeTree.depth_below(self, point: Point) -> Int {
       branches.sum(branch => branch.depth_below(point))
     } else {
       // A hull is convex, so none of this one is above the point.
-      steps[..steps.partition_point(step => step.x <= point.x)].last()?.depth else 0
+      depth_at(steps, point.x)
     }
   }
 }
