@@ -6,7 +6,7 @@ import ../exact/hull { Hull }
 import ../sweep/marks { Mark, edge_marks }
 import ../sweep/parts { depth_gain }
 import ./depth_steps { Step, depth_at, steps_of_edge, sum_of_all_depths }
-import ./halving { halve }
+import ./halving { Round, halve }
 
 // A leaf has each point's mark, and the mark at the start of each edge. A fork has the depth that
 // its edges add to whatever is above them, and its branches.
@@ -20,34 +20,49 @@ const halvings_per_fork = 3
 // Returns none for an empty shape.
 pub fn edge_tree(marks: [Mark]) -> EdgeTree? {
   var starts = marks.filter(mark => mark.at <= mark.other_end)
-  if starts.is_empty() { none } else { grouped(edit starts, 0) }
+  if starts.is_empty() { none } else { grouped(edit starts, :first) }
 }
 
 // allow(may-not-terminate): a branch has at most half of the marks, rounded up.
-fn grouped(edit marks: [Mark], round: Int) -> EdgeTree {
+fn grouped(edit marks: [Mark], round: Round) -> EdgeTree {
   heading = longest_edge(marks)
+  hull = hull_around(marks, heading)
+  if marks.size <= most_in_a_leaf { return EdgeTree { hull, contents: :leaf(copy marks) } }
+
+  var branches = List<EdgeTree>()
+  add_branches(edit branches, edit marks, heading, round, halvings_per_fork)
+  steps = sum_of_all_depths(branches, branch => branch.steps())
+  EdgeTree { hull, contents: :fork(steps, branches) }
+}
+
+// Halves the marks this many times, or until they fit in a leaf, and makes a branch of each share.
+// allow(may-not-terminate): the halvings run out, and `grouped` always asks for at least one.
+fn add_branches(
+  edit branches: List<EdgeTree>,
+  edit marks: [Mark],
+  heading: Segment,
+  round: Round,
+  halvings: Size,
+) {
+  if halvings == 0 or marks.size <= most_in_a_leaf {
+    branches.push(grouped(edit marks, round))
+    return
+  }
+
+  middle = halve(edit marks, heading, round)
+  add_branches(edit branches, edit marks[..middle], heading, round.next, halvings - 1)
+  add_branches(edit branches, edit marks[middle..], heading, round.next, halvings - 1)
+}
+
+// The heading has to be one of the edges, and the hull's slanted sides are parallel to it.
+fn hull_around(marks: [Mark], heading: Segment) -> Hull {
   var hull = Hull.of_segment(heading)
   for mark in marks {
     hull.add(mark.at)
     hull.add(mark.other_end)
   }
 
-  if marks.size <= most_in_a_leaf { return EdgeTree { hull, contents: :leaf(copy marks) } }
-  var runs: List<(Int, Int)> = [(0, marks.size)]
-  for later in round..round + halvings_per_fork {
-    for (start, end) in replace(edit runs, []) {
-      if end - start <= most_in_a_leaf {
-        runs.push((start, end))
-      } else {
-        middle = start + halve(edit marks[start..end], heading, later)
-        runs.extend([(start, middle), (middle, end)])
-      }
-    }
-  }
-
-  branches = runs.map(((start, end)) => grouped(edit marks[start..end], round + halvings_per_fork))
-  steps = sum_of_all_depths(branches, branch => branch.steps())
-  EdgeTree { hull, contents: :fork(steps, branches) }
+  hull
 }
 
 fn longest_edge(marks: [Mark]) -> Segment {

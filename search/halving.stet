@@ -7,17 +7,25 @@ import ../sweep/marks { Mark }
 const upright = Segment(Point(0, 0), Point(0, 1))
 const level = Segment(Point(0, 0), Point(1, 0))
 
+// Successive halvings take turns at two choices. One is whether an upright or a level cut wins a
+// tie. The other is whether an edge is placed by its start or by its end, since long edges that
+// start together may end far apart.
+pub table Round | favors_upright: Bool | goes_by_starts: Bool | next: Round {
+  first         | true                 | true                 | :second
+  second        | false                | true                 | :third
+  third         | true                 | false                | :fourth
+  fourth        | false                | false                | :first
+}
+
 // Reorders the marks, and returns where the second half starts. The cut is upright, level or along
-// the heading, whichever crosses the fewest edges. Successive rounds break a tie in different ways.
-pub fn halve(edit marks: [Mark], heading: Segment, round: Int) -> Int {
+// the heading, whichever crosses the fewest edges.
+pub fn halve(edit marks: [Mark], heading: Segment, round: Round) -> Int {
   require marks.size >= 2
 
-  cuts = if round % 2 == 0 { [upright, level, heading] } else { [level, upright, heading] }
+  cuts = if round.favors_upright { [upright, level, heading] } else { [level, upright, heading] }
   cut = cuts.min_by(cut => edges_crossed(marks, cut)) else panic("there are three cuts")
   middle = marks.size / 2
-
-  // Long edges that start together may end far apart, so the rounds use each end in turn.
-  if round % 4 < 2 {
+  if round.goes_by_starts {
     select_nth(edit marks, middle, (a, b) => is_before(cut, a.at, b.at))
   } else {
     select_nth(edit marks, middle, (a, b) => is_before(cut, a.other_end, b.other_end))
