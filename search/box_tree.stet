@@ -68,9 +68,6 @@ pub fn BoxTree.new(take entries: List<Entry> = []) -> BoxTree {
   BoxTree { root: if entries.is_empty() { none } else { built(edit entries, :left) } }
 }
 
-// Returns the box around all the entries, if there are any.
-pub fn BoxTree.bounds(self) -> Bounds? { @root?.bounds() }
-
 // No other entry may have the same number.
 pub fn BoxTree.insert(edit self, entry: Entry) {
   claim every other: Entry { @has(other) == ((old self).has(other) or other == entry) }
@@ -133,19 +130,6 @@ fn Node.find(self, is_near: fn(Bounds) -> Bool, edit found: List<Int>) {
       first.find(is_near, edit found)
       second.find(is_near, edit found)
     }
-  }
-}
-
-// Whether one of the numbers that `find` would return is a match. It stops at the first.
-pub fn BoxTree.any(self, is_near: fn(Bounds) -> Bool, is_match: fn(Int) -> Bool) -> Bool {
-  @root is some(root) and root.any(is_near, is_match)
-}
-
-fn Node.any(self, is_near: fn(Bounds) -> Bool, is_match: fn(Int) -> Bool) -> Bool {
-  if not is_near(@bounds()) { return false }
-  match self {
-    :leaf(entry) => is_match(entry.number)
-    :fork(_, first, second) => first.any(is_near, is_match) or second.any(is_near, is_match)
   }
 }
 
