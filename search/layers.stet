@@ -1,28 +1,17 @@
 // A numbered collection of shapes, and the three questions that it answers.
+import ../exact/bounds { Bounds }
 import ../relate { Shape }
 import ../topology/tables { Relation }
-import ./box_tree { BoxTree, Entry, count_in }
+import ./member_index { MemberIndex }
 import ./prepared { Prepared }
-import ../exact/bounds { Bounds }
 
-pub type Layer {
-  members: Map<Int, Prepared>,
-  boxes: BoxTree,
-  empties: Set<Int>,  // These members have no box.
-  next_number: Int,
-}
+pub type Layer { members: Map<Int, Prepared>, index: MemberIndex, next_number: Int }
   claim @next_number >= 0
   claim every number, _ in @members { 0 <= number < @next_number }
 
-  // Each member is listed once, under the bounds that it has now or as empty, and nothing else is.
-  claim every number: Int {
-    @boxes.count(number) + Int(@empties.has(number)) == Int(@members.has(number))
-  }
-
-  claim every number, member in @members {
-    @empties.has(number) == member.is_empty()
-      and if member.bounds() is some(bounds) { @boxes.has(Entry { bounds, number }) }
-  }
+  // Each member is listed once, as the shape that it has now, and nothing else is.
+  claim every number: Int { @index.count(number) == Int(@members.has(number)) }
+  claim every number, member in @members { @index.has(number, member) }
 
   // A number that has been given out stays used, and once its member is gone it never has another.
   claim every pub method {
@@ -41,31 +30,17 @@ pub fn Layer.new(take shapes: List<Shape> = []) -> Layer {
   claim result.size() == (old shapes).size and result.next_number == (old shapes).size
   claim every number, shape in old shapes { result.get(number) == shape }
 
-  var members = Map<Int, Prepared>(), entries = List<Entry>(), empties = Set<Int>()
+  var members = Map<Int, Prepared>()
   for number, shape in take shapes {
     invariant members.size == number
     invariant every other: Int { members.has(other) == (0 <= other < number) }
-    invariant every other: Int {
-      count_in(entries, other) + Int(empties.has(other)) == Int(members.has(other))
-    }
+    invariant every other, member in members { identical(member.shape, (old shapes)[other]) }
 
-    invariant every other, member in members {
-      identical(member.shape, (old shapes)[other])
-        and empties.has(other) == member.is_empty()
-        and if member.bounds() is some(bounds) { entries.has(Entry { bounds, number: other }) }
-    }
-
-    member = Prepared(shape)
-    match member.bounds() {
-      some(bounds) => entries.push(Entry { bounds, number })
-      none => _ = empties.add(number)
-    }
-
-    members.put(number, member)
+    members.put(number, Prepared(shape))
   }
 
-  next_number = members.size
-  Layer { members, boxes: BoxTree(entries), empties, next_number }
+  (index, next_number) = (MemberIndex(members), members.size)
+  Layer { members, index, next_number }
 }
 
 // Returns how many members there are now.
@@ -106,11 +81,7 @@ pub fn Layer.remove(edit self, number: Int) -> Shape? {
   claim @differs_only_at(old self, number) and @next_number == old @next_number
 
   member = try @members.swap_remove(number)
-  match member.bounds() {
-    some(bounds) => @boxes.remove(Entry { bounds, number })
-    none => _ = @empties.swap_remove(number)
-  }
-
+  @index.remove(number, member)
   member.shape
 }
 
@@ -118,11 +89,7 @@ fn Layer.put(edit self, number: Int, take shape: Shape) {
   proved require 0 <= number < @next_number and not @members.has(number)
 
   member = Prepared(shape)
-  match member.bounds() {
-    some(bounds) => @boxes.insert(Entry { bounds, number })
-    none => _ = @empties.add(number)
-  }
-
+  @index.insert(number, member)
   @members.put(number, member)
 }
 
@@ -284,13 +251,7 @@ fn Layer.near_matches(
     if is_wanted(number) { is_verdict(result.has(number), member, relation, question) }
   }
 
-  // Empty shapes equal each other, and are disjoint from everything.
-  near = if relation == :equals and question.is_empty() {
-    @empties.keys()
-  } else {
-    @boxes.find(box => question.reaches(box))
-  }
-
+  near = @index.candidates(relation, question)
   near.filter(number => is_wanted(number) and @members[number].contact(question).holds(relation))
 }
 
