@@ -6,7 +6,7 @@ pub module
 import ./exact/fraction
 import ./exact/grid
 import ./search/layers
-import ./sweep/marks { Mark, is_in_order, marks_of_point, point_mark, sort_marks }
+import ./sweep/marks { Mark, is_in_order, mark_of_point, point_mark, sort_marks }
 import ./topology/outlines {
   are_redrawn_polygons, are_redrawn_polylines, checked_polygon, checked_polyline, polygon_outline,
   polygons_refusal, polyline_outline, polylines_refusal,
@@ -49,7 +49,7 @@ spec fn Shape.is_made_of(
 ) -> Bool {
   is_permutation(
     @marks,
-    points.map(marks_of_point)
+    points.map(mark_of_point)
       + polylines.flat_map(polyline_outline)
       + polygons.flat_map(polygon_outline),
   )
@@ -71,7 +71,7 @@ pub fn Shape.new(
   var marks = points.map(point_mark)
   for position, polyline in polylines {
     invariant polylines_refusal(polylines, position) == polylines_refusal(polylines, 0)
-    invariant marks == points.map(marks_of_point) + polylines[..position].flat_map(polyline_outline)
+    invariant marks == points.map(mark_of_point) + polylines[..position].flat_map(polyline_outline)
 
     marks.append(checked_polyline(polyline, position))
   }
@@ -80,7 +80,7 @@ pub fn Shape.new(
     invariant polygons_refusal(polygons, position) == polygons_refusal(polygons, 0)
     invariant is_permutation(
       marks,
-      points.map(marks_of_point)
+      points.map(mark_of_point)
         + polylines.flat_map(polyline_outline)
         + polygons[..position].flat_map(polygon_outline),
     )

@@ -7,13 +7,15 @@ import ./marks { Mark }
 import ./parts { part_at }
 import ./sweep { Place }
 
-// This may read every mark, so ask for only a few cells' examples.
-pub fn example_in(place: Place, node: Spot, shapes: [[Mark]]) -> ExactPoint {
+// Returns a point in the middle of a cell, never rounded, as a refusal gives. This may read every
+// mark, so ask about only a few cells.
+pub fn exact_middle_of(place: Place, node: Spot, shapes: [[Mark]]) -> ExactPoint {
   exact_point(middle_of(place, node, shapes))
 }
 
-// Rounds the cell's example, unless that would take it out of one of the cell's two parts. Rounding
-// can step off a slanted edge or out of a thin face, and two parts may share no whole point at all.
+// Returns a table's example. It's the cell's middle, rounded unless that would take it out of one
+// of the cell's two parts. Rounding can step off a slanted edge or out of a thin face, and two
+// parts may share no whole point at all.
 pub fn rounded_example_in(
   place: Place,
   node: Spot,

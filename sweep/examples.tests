@@ -4,14 +4,14 @@ import ./marks { point_mark, polyline_marks, sort_marks }
 const base = Segment(Point(0, 0), Point(8, 0))
 
 // The obstacle is a point or a polyline.
-fn example_beside(place: Place, obstacle: Str) -> Text {
+fn middle_beside(place: Place, obstacle: Str) -> Text {
   vertices = path(obstacle)
   var marks = if vertices.size < 2 { vertices.map(point_mark) } else { polyline_marks(vertices) }
   sort_marks(edit marks)
-  "{example_in(place, Spot(base.start), [marks[..]])}"
+  "{exact_middle_of(place, Spot(base.start), [marks[..]])}"
 }
 
-test example_beside {
+test middle_beside {
   :node, ""                                      => "(0, 0)"
   :edge(base), ""                                => "(4, 0)"
   :edge(base), "4 0"                             => "(2, 0)"

@@ -3,7 +3,7 @@ part of marks
 
 pub spec fn is_in_order(marks: [Mark]) -> Bool { marks.sorted((a, b) => a.key() < b.key()) }
 
-pub spec fn marks_of_point(point: Point) -> Mark {
+pub spec fn mark_of_point(point: Point) -> Mark {
   Mark { at: point, other_end: point, role: :lone_point }
 }
 
@@ -27,10 +27,10 @@ pub spec fn closed(ring: [Point]) -> [Point] {
 // For a closed path, this is twice the area inside it, and is negative if the path runs clockwise.
 pub spec fn shoelace(path: [Point]) -> Int {
   if path.size < 2 { return 0 }
-  shoelace(path[..path.size - 1]) + sweep_of(path[path.size - 2], path[path.size - 1])
+  shoelace(path[..path.size - 1]) + shoelace_term(path[path.size - 2], path[path.size - 1])
 }
 
-spec fn sweep_of(start: Point, end: Point) -> Int { start.x * end.y - start.y * end.x }
+spec fn shoelace_term(start: Point, end: Point) -> Int { start.x * end.y - start.y * end.x }
 
 spec fn end_mark(end: Point) -> Mark { Mark { at: end, other_end: end, role: :line_end } }
 
@@ -98,7 +98,7 @@ pub proof fn advancing_keeps_the_marks(ring: [Point], is_hole: Bool) {
 
 proof fn starting_earlier(start: Point, path: [Point], filled: Side) {
   require path.size > 0
-  claim shoelace([start] + path) == sweep_of(start, path[0]) + shoelace(path)
+  claim shoelace([start] + path) == shoelace_term(start, path[0]) + shoelace(path)
   claim marks_along([start] + path, filled)
     == marks_of_edge(start, path[0], filled) + marks_along(path, filled)
 

@@ -103,7 +103,7 @@ fn is_counterclockwise(ring: [Point]) -> Bool {
   var twice_area = Whole(0)
   for i in 2..ring.size {
     invariant if ring.size >= 2 {
-      twice_area.value() == shoelace(ring[..i]) + sweep_of(ring[i - 1], ring[0])
+      twice_area.value() == shoelace(ring[..i]) + shoelace_term(ring[i - 1], ring[0])
     }
 
     twice_area = twice_area.plus(Segment(ring[0], ring[i - 1]).cross(Segment(ring[0], ring[i])))

@@ -2,7 +2,7 @@
 // each kind, so it would hide a mistake in any of the others.
 import random
 import ../exact/fraction { ExactPoint }
-import ../sweep/examples { example_in }
+import ../sweep/examples { exact_middle_of }
 import ../sweep/sweep { visit_cells }
 import ../topology/corners { path_corners, ring_corners }
 import ../topology/tables { Part }
@@ -10,7 +10,7 @@ import ./notation { Drawing, redrawn }
 import ./scribbles { comb, crowded_drawing, random_pair }
 import ./walker { Figure }
 
-data Sample { dimension: Int, example: ExactPoint, parts: (Part, Part) }
+data Sample { dimension: Int, middle: ExactPoint, parts: (Part, Part) }
 
 fn samples(first: Drawing, second: Drawing) -> List<Sample> {
   (first_marks, second_marks) = (first.marks(), second.marks())
@@ -22,7 +22,7 @@ fn samples(first: Drawing, second: Drawing) -> List<Sample> {
         :edge(_) => 1
         :face_above(_) => 2
       },
-      example: example_in(cell.place, node, [first_marks[..], second_marks[..]]),
+      middle: exact_middle_of(cell.place, node, [first_marks[..], second_marks[..]]),
       parts: (cell.covers[0].part(), cell.covers[1].part()),
     })
   })
@@ -42,7 +42,7 @@ fn expect_right_cells(first: Drawing, second: Drawing) {
   found = samples(first, second)
   (first_figure, second_figure) = (Figure(first), Figure(second))
   for sample in found {
-    probe = walker.probe_at(sample.example)
+    probe = walker.probe_at(sample.middle)
     expect sample.parts == (first_figure.part_at(probe), second_figure.part_at(probe))
   }
 

@@ -1,7 +1,7 @@
 // Holds all that the package says about some drawings against the model in walker.tests.
 import ../exact/spot { Spot }
 import ../relate { ExactPoint, Fraction, Part, Relation, Table }
-import ../sweep/examples { example_in, example_outside }
+import ../sweep/examples { exact_middle_of, example_outside }
 import ../sweep/sweep { Place, visit_cells }
 import ./model
 import ./notation { Drawing }
@@ -65,7 +65,7 @@ pub fn unrounded_examples(first: Drawing, second: Drawing) -> Map<(Part, Part), 
 
   shapes = [ours[..], theirs[..]]
   var middles = Map<(Part, Part), ExactPoint>()
-  for parts, (place, node) in cells { middles[parts] = example_in(place, node, shapes) }
+  for parts, (place, node) in cells { middles[parts] = exact_middle_of(place, node, shapes) }
   middles[(:exterior, :exterior)] = example_outside(shapes)
   middles
 }

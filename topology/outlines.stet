@@ -2,7 +2,7 @@
 import ../exact/fraction { ExactPoint }
 import ../exact/grid { Point }
 import ../sweep/cover { Cover }
-import ../sweep/examples { example_in }
+import ../sweep/examples { exact_middle_of }
 import ../sweep/marks {
   Mark, closed, in_order, marks_of_line, marks_of_ring, polyline_marks, ring_marks, shoelace,
   sort_marks, there_is_one_order,
@@ -129,7 +129,7 @@ data Flaw { at: ExactPoint }
 // It stops at the first one, since a scribble has far more crossings than vertices.
 fn first_flaw(marks: [Mark], is_flaw: fn(Cover) -> Bool) -> ExactPoint? {
   visit_cells(marks, [], (node, cell) => {
-    if is_flaw(cell.covers[0]) { fail Flaw { at: example_in(cell.place, node, [marks]) } }
+    if is_flaw(cell.covers[0]) { fail Flaw { at: exact_middle_of(cell.place, node, [marks]) } }
   }) catch flaw {
     return flaw.at
   }
