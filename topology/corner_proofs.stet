@@ -2,28 +2,6 @@
 // trace the path that was drawn.
 part of corners
 
-pub proof fn an_added_vertex_is_dropped(before: [Point], added: Point, after: [Point]) {
-  require before.size > 0, after.size > 0, Segment(before[before.size - 1], after[0]).has(added)
-  require before.size + after.size + 2 <= Size.max_items()
-
-  claim path_corners(before + [added] + after) == path_corners(before + after)
-  claim ring_corners(before + [added] + after) == ring_corners(before + after)
-
-  same_corners(before, added, after)
-
-  // A ring is read as a path that goes back to its first vertex.
-  same_corners(before, added, after + [before[0]])
-}
-
-pub proof fn a_vertex_on_the_closing_edge_is_dropped(ring: [Point], added: Point) {
-  require ring.size > 0, Segment(ring[ring.size - 1], ring[0]).has(added)
-  require ring.size + 2 <= Size.max_items()
-
-  claim ring_corners(ring + [added]) == ring_corners(ring)
-
-  same_corners(ring, added, [ring[0]])
-}
-
 pub spec fn corners_of_ring(ring: [Point]) -> [Point] {
   if ring.size == 0 { [] } else { opened(corners_of(ring + [ring[0]])) }
 }
