@@ -1,6 +1,8 @@
 // The table of how two shapes meet, which GIS tools call DE-9IM, and the relations that it decides.
 import ../exact/fraction { ExactPoint }
 
+part relation_proofs
+
 // A shape splits the plane into these three parts.
 pub type Part = interior | boundary | exterior
 

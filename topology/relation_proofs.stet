@@ -1,5 +1,5 @@
-// The laws that span several calls. This file is only here for its proofs.
-import ./topology/tables { Dimension, Part, Relation, Table }
+// The laws of the named relations: which tables each holds for, and how they bear on one another.
+part of tables
 
 // Whether a table fits a pattern in the OGC standard's notation, which goes row by row. T is any
 // meeting, F is none, and * is either.
