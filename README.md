@@ -1,11 +1,28 @@
 # relate
 
-Decides whether points, lines and polygons touch, cross, overlap or contain one another, from one
-exact table of how their interiors, boundaries and exteriors meet. GIS tools call that table DE-9IM.
-A coordinate may be any `Int`, and the table is always exact. A [layer](#layers) asks the same of
-many shapes at once.
+This Stet package tells you whether two shapes touch, cross, overlap or contain one another. It's
+for map, drawing and layout tools, which might ask whether a road enters a field, or which room the
+cursor is in.
 
-Add it to your project with `stet add PATH/TO/THIS/FOLDER local/relate`, and then:
+A shape is made of points, polylines and polygons with holes, and a coordinate may be any `Int`.
+Comparing two shapes gives one exact table of how their interiors, boundaries and exteriors meet,
+which GIS tools call DE-9IM. From it you can read the named relations, and an example point for each
+meeting. To ask the same of many shapes at once, put them in a [layer](#layers).
+
+The laws that the answers keep are proved, but that each answer is right is only tested.
+[What's proved, and what's tested](#whats-proved-and-whats-tested) says more.
+
+## Getting started
+
+Make a project, and add this package to it:
+
+```sh
+stet new roads tool empty
+cd roads
+stet add PATH/TO/THIS/FOLDER local/relate
+```
+
+Put this program in src/main.stet, and run it with `stet run`. The comments show what it prints.
 
 ```stet
 import local/relate { Point, Shape }
@@ -23,7 +40,11 @@ fn main() {
 }
 ```
 
-demo/main.stet is a longer example: `stet build demo/main.stet -o tmp/demo && tmp/demo`.
+The first line is the [table](#tables). The others say that the road crosses the field, that it
+isn't within it, that a stretch of it is inside, and where it passes through the field's edge.
+
+There's a longer example in demo/main.stet. To run it from this folder, use
+`stet run demo/main.stet`.
 
 ## Shapes
 
@@ -143,64 +164,78 @@ sorted by first number, then second. `pairs` gives each order that holds for `:c
 
 ## Speed
 
-One sweep over both shapes makes O((n + k) log n) comparisons, for n vertices and k crossings,
-including those of a shape with itself. Keeping its edges in order also moves O(∛n) of them at each
-step, which only shows once there are millions.
+To compare two shapes once, use `relate`. It reads all of both on every call. To ask about many
+shapes, or to ask many questions about one large shape, use a layer. A layer passes over the members
+whose bounding boxes a question doesn't reach, and reads only the part of a large shape that's near
+a small one.
 
-Two quadrilaterals take about 12 µs. Two polygons of a million vertices each take 1 to 5 s to make
-and 0.5 to 2.5 s to relate, or about 9 s and 13 s if they're all long, ragged teeth, and up to about
-500 MB. A million crossings take 1 to 2 s, or 5 to 12 s with 60-bit coordinates. Every call reads
-all of both shapes, so to search many shapes, use a layer.
+The times here are rough. They were measured on one core of a noisy machine, in programs made by
+`stet build`. `stet run` doesn't optimize, and is several times slower.
 
-A layer passes over the members whose bounding boxes the question doesn't reach, whatever the units
-of each axis, and reads only the part of a large shape that's near a small one.
-slow/timed_layers.stet measured these on one core of a noisy machine. They include making the shapes
-and layers.
+### What's quick
 
-| Job | Time |
+`relate` takes time roughly in proportion to the number of vertices, plus the number of places where
+edges cross. A shape's crossings with itself count too.
+
+| Your two shapes | Time to relate them |
 |-|-|
-| 100,000 searches by point, among 100,000 parcels and four long roads | 0.4 to 0.6 s |
-| 100,000 additions, replacements or removals there, each with a search | 1.0 to 1.4 s |
-| A join of 100,000 points with those parcels | 0.4 to 0.7 s |
-| The pairs that touch, and those that overlap, among 40,000 tiles | 0.8 to 1.3 s |
-| 100,000 small squares well inside a county of 50,000 vertices | 0.3 to 0.6 s |
-| 100,000 points, all on its border | 0.3 to 0.6 s |
-| 100,000 short lines, all across its border | 0.3 to 0.7 s |
-| 100,000 small squares, all across its border | 0.6 to 0.8 s |
-| The pairs that overlap, and those that intersect, among 100,000 empty members | Under 0.1 s |
-| A join of a timeline's 100,000 events with its 10,000 lanes | 0.2 to 0.6 s |
-| 500 squares inside one shape of 1,500 overlapping discs | Up to 0.3 s |
-| 50,000 points on the edge of a wavy comb of as many vertices | 0.3 to 0.6 s |
-| 500 points on the edge of a spiral of 50,000 vertices | About 0.1 s |
-| 12,000 small squares on the edges of one shape of 6,000 nested bands | 1.3 to 2.1 s |
+| Each has a few vertices | About 12 µs |
+| Each has a million vertices, and few edges cross | 0.5 to 2.5 s, after 1 to 5 s to make them |
+| Their edges cross in a million places | 1 to 2.5 s |
 
-Each of the county's ranges covers both one search of the small shapes, and 100,000 searches of a
-layer that holds the county. A layer of a million parcels takes about 3 s and 1 GB to make.
+Shapes of a million vertices need up to about 500 MB.
 
-Edits take a few microseconds on average, and up to twice as long if they move steadily across the
-map. Now and then one rebuilds much of the index, which takes less time than making the layer did.
+A layer usually takes some microseconds for each question, and for each match that it finds. It
+doesn't matter if one axis has far larger numbers than the other, or if many members are empty.
+These times include making the shapes and the layers.
 
-This input is slower:
+| Your data | What you ask | Time |
+|-|-|-|
+| 100,000 small shapes that seldom overlap, such as parcels of land | Which one has each of 100,000 points | Under 1 s |
+| The same | 100,000 additions, replacements or removals, each with a search | 1 to 2 s |
+| 40,000 shapes that share borders, such as tiles | Which pairs touch, and which overlap | 1 to 2 s |
+| One outline of 50,000 vertices, such as a county's | How each of 100,000 small shapes relates to it | Under 1 s, or up to 3 s if they're all on its border |
+
+A large shape may wind around, have thousands of nested rings, or be the union of many overlapping
+polygons. A small question about it still usually takes under a millisecond.
+
+A layer of a million small polygons takes about 3 s and 1 GB to make. An edit takes a few
+microseconds on average, or up to twice as long if your edits move steadily across the map. Now and
+then one edit rebuilds much of the layer's index, which takes less time than making the layer did.
+
+### What's slow
+
+These are slow for `relate`:
+
+- **A shape that crosses itself very often, even if the other shape is far away.** A GPS track of
+  50,000 vertices that goes 500 times around one circuit takes about 10 s to compare with a single
+  distant point.
+- **Very many crossings between edges with huge coordinates.** A million crossings take 5 to 12 s if
+  the coordinates have about 60 bits.
+- **Huge outlines that are all long, ragged teeth.** Two with a million vertices each take about 9 s
+  to make, and 13 s to relate.
+
+These are slow for a layer:
 
 - **Many searches by the same large shape.** Each search first indexes the shape that it's given,
   which takes about 20 ms at 50,000 vertices. Keep that shape in a layer of its own, and `join`.
-- **Many members whose bounding boxes overlap.** Each is looked at, so a search among 25,000 long,
-  slanted lines takes about 10 ms, and so does one among 6,000 nested bands that are each a member.
-  They're quick as the pieces of one shape.
-- **Very many long, thin questions.** A strip across n members looks at about √n of their boxes, so
-  a join of 100,000 events with 100,000 lanes takes 2 to 4 s.
+- **Many members whose bounding boxes overlap, such as long, slanted lines or nested rings.** A
+  search looks at each of them, so it takes about 10 ms among 25,000 such lines, or 6,000 such
+  rings. They're quick if you can make them the pieces of one shape.
+- **Very many long, thin questions.** A strip across n members looks at about √n of their boxes. So
+  joining 100,000 points with 100,000 strips that each span the map, such as a timeline's events
+  with its rows, takes 2 to 4 s.
 - **Thousands of members piled in one place.** They're compared pair by pair, so finding that no two
   of 5,000 copies of a point touch takes about 3 s.
 - **The pairs among many nested contour lines.** Each line is compared with all those inside it, so
-  1,000 circles of 500 edges take about a minute.
-- **Comparing two shapes, however far apart, when one crosses itself very often.** `relate` takes
-  about 10 s on a track of 500 laps and a distant point.
-- **A question that hundreds of a shape's edges pass through, if they cross each other.** A layer
-  stops at each of their crossings, unless the question's bounding box is deep inside overlapping
-  polygons. A square across that track takes about 35 ms, and so does one of side 4,000 across the
-  rim of the 1,500 discs, whose radius is 5,000.
-- **Two large shapes.** If their boxes overlap, the pair may take as long as `relate` does, or a
-  little longer. A simple polygon over much of a large shape reads all of that part.
+  1,000 nested circles of 500 edges each take about a minute.
+- **A question in a place where hundreds of one shape's edges cross each other.** That happens on a
+  track that laps itself hundreds of times, and along the rim of a shape that's made of a thousand
+  or more overlapping circles. A square over such a place takes about 35 ms, since the layer stops
+  at each crossing. It's quick again if its bounding box is deep inside the overlapping polygons.
+- **Two large shapes whose bounding boxes overlap.** The pair may take as long as `relate` does, or
+  a little longer. Even a polygon with few vertices is slow if it lies over much of a large shape,
+  since all of that part is read.
 
 ## What's proved, and what's tested
 
@@ -227,7 +262,7 @@ These are proved, for every call that returns:
   edge, where two lines cross, the point halfway between two, which of two comes first, and which
   whole point is nearest, with a half going up.
 
-So are these, of a layer:
+These are proved of a layer:
 
 - A number stays with its member until that's removed, and is never given out again. Each change
   affects only its own number, and one to a number that isn't there changes nothing.
@@ -258,21 +293,40 @@ other GIS tool has been compared.
   unit, up to the ends of `Int`. Some have spikes, bridges and cuts. A refusal's message has to name
   a fault that the model finds at its point. An example has to be rounded just when the model finds
   the rounded point in both parts.
-- For small and many-piece shapes, so is every node, edge and face that the sweep finds, with each
-  shape swept as the first.
+- For small and many-piece shapes, every point, line and area that the two cut the plane into is
+  compared with the model too, with the shapes in each order.
 - Reordering the pieces changes nothing, and copies stretched over all of `Int` have the same table.
 - After random changes, a layer's three questions are compared with `relate` on each pair, for all
   ten relations. That's done for small, many-piece and huge shapes, and so is the layer's comparison
-  of a single pair. The scripts in test/ check the answers of the jobs in the table above, apart
-  from those on the county's border. slow/timed_layers.stet, which is run by hand, checks them all,
-  and their times.
+  of a single pair.
+- Scripts check the answers and the times of large layers like those under
+  [What's quick](#whats-quick). The jobs with 100,000 shapes on one border are only run by hand.
 - A layer's work is counted: the members that a question looks at, the boxes that a thin strip tests
-  at any scale and after edits, and the edges that are looked at or swept near a small shape.
-- At 100,000 vertices, test/large.stet checks the tables of six regular patterns, and one test
-  checks the examples of a ragged pair.
-- The work of keeping 1.7 million edges in order is counted. slow/mirrored.stet, which is run by
-  hand, times shapes of four million lines.
+  at any scale and after edits, and the edges that are read near a small shape.
+- At 100,000 vertices, a script checks the tables of six regular patterns, and one test checks the
+  examples of a ragged pair.
+- The work of keeping 1.7 million edges in order is counted. A script that's run by hand times
+  shapes of four million lines.
 
-In the source, exact/ has the arithmetic, sweep/ cuts the plane into cells, topology/ checks shapes
-and fills in the table, and search/ has layers. The laws above are stated in relate.stet,
-redrawing_proofs.stet, proved.stet, topology/corner_proofs.stet and search/layers.stet.
+## Working on the package
+
+relate.stet has all that a user can import, and NOTES.md has the rules that a change has to keep. A
+change has to pass `stet prove --thorough`, and then `stet test --thorough --scripts`. If you find
+another kind of slow input, name it under [What's slow](#whats-slow).
+
+| Folder | What's in it |
+|-|-|
+| exact/ | The exact arithmetic of points, segments and boxes |
+| sweep/ | The sweep that cuts the plane into points, lines and areas |
+| topology/ | The checks on a shape, the table and the named relations |
+| search/ | Layers, and the trees that find what's near a question |
+| tests/ | Tests of the whole package, and the slow models and helpers that tests share. `stet test` runs them, along with the .tests file beside each module |
+| test/ | Scripts, which are programs that time the package on large input. Only `stet test --scripts` runs them, and Stet looks for them under this name |
+| slow/ | Scripts that need an optimized build, and are run by hand. The top of each says how |
+
+The sweep makes O((n + k) log n) comparisons, for n vertices and k crossings. Keeping its edges in
+order also moves O(∛n) of them at each step, which only shows once there are millions.
+
+The proved laws are stated in relate.stet, redrawing_proofs.stet, topology/relation_proofs.stet,
+topology/corner_proofs.stet and search/layers.stet. A claim's `spec fn` and a test's slow model may
+look just like the code that they check. Keep them separate, so that one slip can't change both.
